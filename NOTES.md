@@ -1,0 +1,17 @@
+# Notes
+
+## Open questions
+- SPEC.md doesn't say whether a float that's NaN is a value. It has no place among the numbers, so
+  it counts as missing here, and so does a tuple or a list that holds one.
+- SPEC.md doesn't say where a new record goes among those that it ties with. Here it counts as later
+  input, so it goes after them.
+
+## Rules that must always hold
+1. Every record that I put in comes out exactly once.
+2. Two rows are in the order of the first key on which they differ. A later key never overrules it.
+3. Rows that tie on every key stay in my input order, even under descending keys.
+4. Missing values go where I asked, whichever the direction.
+5. A key is computed at most once for a record, and only if the earlier keys left that record tied.
+   That goes for the whole life of an ordering, inserts included.
+6. The ties and the deciding key that I'm told of are the real ones.
+7. Inserting records gives the ordering that I'd have had if they'd been at the end of my input.

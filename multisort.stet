@@ -1,0 +1,4 @@
+// Stable sorting by a chain of typed keys, each with its own direction and place for missing
+// values.
+
+pub module
