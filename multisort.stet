@@ -1,4 +1,109 @@
 // Stable sorting by a chain of typed keys, each with its own direction and place for missing
 // values.
+//
+// A position is a place in the sorted list, and an input index is a place in the order that the
+// records were given. Both count from 0.
 
 pub module
+
+import ./cache { Row }
+import ./column { Column }
+import ./rule { Rule }
+
+pub type Direction = rule.Direction
+pub type Missing = rule.Missing
+
+// The positions from `start` up to but not including `end`, whose records tie on every key.
+pub data Tie { start: Int, end: Int }
+
+// Some records, sorted by the keys that have been applied so far.
+pub type Ordering<T> {
+  // These stay in input order, so a row is an index into them.
+  records: List<T>,
+  // The row at each position, and whether it ties with the one before it.
+  rows: List<Row>,
+  is_tied: List<Bool>,
+  keys: List<NamedKey<T>>,
+}
+
+type NamedKey<T> { name: Text, column: Column<T> }
+
+// With no keys yet, the records are all tied, and so are in input order.
+pub fn Ordering.new(take records: List<T>) -> Ordering<T> {
+  rows = List.filled_by(records.size, row => row)
+  is_tied = List.filled_by(records.size, position => position > 0)
+  Ordering { records, rows, is_tied, keys: [] }
+}
+
+// Sorts each group of tied records by another key. `key` is called once for each record in such a
+// group, and not for the others. A value that is or holds a NaN counts as missing.
+pub fn Ordering.then_by<T, K: Ordered + Copy + Owned>(
+  edit self,
+  take name: Text,
+  take key: fn(T) -> K,
+  direction: Direction = :ascending,
+  missing: Missing = :last,
+) {
+  @then_by_optional(name, always_present(_, key), direction, missing)
+}
+
+fn always_present<T, K>(record: T, key: fn(T) -> K) -> K? { key(record) }
+
+// The same as `then_by`, for a key that returns none if a record's value is missing. Records whose
+// values are missing tie with each other.
+pub fn Ordering.then_by_optional<T, K: Ordered + Copy + Owned>(
+  edit self,
+  take name: Text,
+  take key: fn(T) -> K?,
+  direction: Direction = :ascending,
+  missing: Missing = :last,
+) {
+  @refine(name, Column.new(key, Rule { direction, missing }))
+}
+
+fn Ordering.refine(edit self, take name: Text, take column: Column<T>) {
+  ties = @ties()
+  var tied_rows = List<Row>()
+  for tie in ties { tied_rows.extend(@rows[tie.start..tie.end]) }
+  column.fill(@records, tied_rows)
+
+  for tie in ties {
+    column.sort(edit @rows[tie.start..tie.end])
+    for at in tie.start + 1..tie.end {
+      @is_tied[at] = column.compare(@rows[at - 1], @rows[at]) == :tied
+    }
+  }
+
+  @keys.push(NamedKey { name, column })
+}
+
+pub fn Ordering.size(self) -> Size { @records.size }
+
+// Returns a copy of the records, in sorted order.
+pub fn Ordering.sorted<T: Copy>(self) -> List<T> { @rows.map(row => @records[row]) }
+
+// Returns the record at a position, without copying it.
+pub fn Ordering.at(self, position: Int) -> read T {
+  require 0 <= position < @size()
+
+  @records[@rows[position]]
+}
+
+// Says which of the records that were given is at a position.
+pub fn Ordering.input_index(self, position: Int) -> Int {
+  require 0 <= position < @size()
+
+  @rows[position]
+}
+
+// Returns each group of two or more records that no key has separated, from first to last.
+pub fn Ordering.ties(self) -> List<Tie> {
+  var ties = List<Tie>(), start = 0
+  for end in 1..@is_tied.size + 1 {
+    if end < @is_tied.size and @is_tied[end] { continue }
+    if end - start > 1 { ties.push(Tie { start, end }) }
+    start = end
+  }
+
+  ties
+}

@@ -1,0 +1,35 @@
+// Spreads the rows over several pages, with neighbors on both sides of a page's edge.
+fn spread(picks: [u8]) -> List<Row> {
+  picks.map(pick => (Int(pick) / 4 % 4 + 1) * page_size + Int(pick) % 4 - 2)
+}
+
+fn label(row: Row) -> Text? {
+  if row % 3 == 0 { none } else { "row {row}" }
+}
+
+test "a key is called once for each row that's asked for, and for no other" (
+  batches: List<List<u8>>,
+) {
+  var cache = Cache<Text>.new(), calls = List<Row>(), asked = Set<Row>()
+  for batch in batches {
+    rows = spread(batch)
+    asked.extend(rows)
+    cache.fill(rows, row => {
+      calls.push(row)
+      label(row)
+    })
+  }
+
+  expect calls == asked.keys()
+  for row in 0..6 * page_size { expect cache.has(row) == asked.has(row) }
+  for row in asked { expect cache.value(row) == label(row) }
+}
+
+test "filling a copy leaves the original as it was" {
+  var original = Cache<Int>.new()
+  original.fill([0], _ => 10)
+  var other = copy original
+  other.fill([0, 1], _ => 20)
+  expect other.value(0) == 10 and other.value(1) == 20
+  expect not original.has(1)
+}

@@ -1,0 +1,28 @@
+data Bird { name: Text, grams: Int? }
+
+fn name(bird: Bird) -> Text? { bird.name }
+fn grams(bird: Bird) -> Int? { bird.grams }
+
+const birds: List<Bird> = [
+  Bird { name: "wren", grams: 9 },
+  Bird { name: "heron", grams: 1500 },
+  Bird { name: "dodo", grams: none },
+]
+
+const rising = Rule { direction: :ascending, missing: :last }
+
+test "columns with values of different types share a list" {
+  var columns: List<Column<Bird>> = [Column.new(name, rising), Column.new(grams, rising)]
+  for edit column in columns { column.fill(birds, [0, 1, 2]) }
+  expect columns.map(column => column.compare(0, 1)) == [:after, :before]
+  expect columns.map(column => column.compare(2, 1)) == [:before, :after]
+}
+
+test "a column keeps the values that it had" {
+  var column = Column.new(name, rising)
+  column.fill(birds, [0, 1])
+
+  // If row 0 were read again, it would now be the dodo.
+  column.fill(birds.reversed(), [0, 2])
+  expect column.compare(0, 2) == :tied
+}

@@ -1,0 +1,67 @@
+import multisort { Direction, Missing, Ordering, Tie }
+import ./staff { Employee, department, hired, name, names, staff, staff_table }
+
+test "by department, then by newest hire, with blank dates last" {
+  ordering = staff_table()
+  expect names(ordering) == "Di Bo Gus Flo Cy Ann Ed"
+  expect ordering.ties() == [Tie { start: 1, end: 3 }, Tie { start: 5, end: 7 }]
+  expect ordering.at(3).name == "Flo" and ordering.input_index(3) == 5
+}
+
+test "each key refines only the groups that are still tied" {
+  var ordering = Ordering(staff())
+  expect names(ordering) == "Ann Bo Cy Di Ed Flo Gus"
+  expect ordering.ties() == [Tie { start: 0, end: 7 }]
+
+  ordering.then_by("department", department, :descending)
+  expect names(ordering) == "Ann Cy Ed Flo Bo Di Gus"
+  expect ordering.ties() == [Tie { start: 0, end: 3 }, Tie { start: 4, end: 7 }]
+
+  ordering.then_by("name", name, :descending)
+  expect names(ordering) == "Ed Cy Ann Flo Gus Di Bo"
+  expect ordering.ties().is_empty()
+}
+
+fn by_date(direction: Direction, missing: Missing) -> Text {
+  var ordering = Ordering(staff())
+  ordering.then_by_optional("hired", hired, direction, missing)
+  names(ordering)
+}
+
+// Ann and Ed tie, as do Bo and Gus, whose dates are missing.
+test by_date {
+  :ascending, :first  => "Bo Gus Di Flo Ann Ed Cy"
+  :ascending, :last   => "Di Flo Ann Ed Cy Bo Gus"
+  :descending, :first => "Bo Gus Cy Ann Ed Flo Di"
+  :descending, :last  => "Cy Ann Ed Flo Di Bo Gus"
+}
+
+fn forbidden(_employee: Employee) -> Int { panic("this key isn't needed") }
+
+test "no key is computed for one record or none" {
+  count = each(0, 1)
+  var ordering = Ordering(copy staff()[..count])
+  ordering.then_by("forbidden", forbidden)
+  expect ordering.size() == count and ordering.ties().is_empty()
+}
+
+fn itself(reading: F64) -> F64 { reading }
+
+test "a NaN goes with the missing values, and leaves the numbers in order" {
+  nan = 0.0 / 0.0
+  var ordering = Ordering<F64>([2.0, nan, -0.0, F64.infinity(), nan, 0.0, 1.0])
+  ordering.then_by("reading", itself, :descending, missing: :first)
+  expect List.filled_by(7, at => ordering.input_index(at)) == [1, 4, 3, 0, 6, 2, 5]
+  expect ordering.ties() == [Tie { start: 0, end: 2 }, Tie { start: 5, end: 7 }]
+}
+
+unique type Word { text: Str }
+
+fn shape(word: Word) -> (Int, Text) { (word.text.size, word.text.lower_ascii()) }
+
+test "records may borrow and needn't be copied, and a key may be a tuple" {
+  line = "pear Fig apple date"
+  var ordering = Ordering(line.words().map(text => Word { text }))
+  ordering.then_by("shape", shape)
+  expect List.filled_by(4, at => ordering.at(at).text) == ["Fig", "date", "pear", "apple"]
+}
