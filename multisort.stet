@@ -16,6 +16,9 @@ pub type Missing = rule.Missing
 // The positions from `start` up to but not including `end`, whose records tie on every key.
 pub data Tie { start: Int, end: Int }
 
+// One of an ordering's keys. The first one that was applied has the index 0.
+pub data DecidingKey { index: Int, name: Text }
+
 // Some records, sorted by the keys that have been applied so far.
 pub type Ordering<T> {
   // These stay in input order, so a row is an index into them.
@@ -106,4 +109,16 @@ pub fn Ordering.ties(self) -> List<Tie> {
   }
 
   ties
+}
+
+// Returns the first key on which the records at two positions differ, or none if they tie on every
+// key. The positions may be in either order, and needn't be next to each other. No key is computed.
+pub fn Ordering.deciding_key(self, a: Int, b: Int) -> DecidingKey? {
+  require 0 <= a < @size(), 0 <= b < @size()
+
+  if a == b { return none }
+
+  // While two rows are tied with each other, the next key is sure to have been computed for both.
+  index = try @keys.find_where(key => key.column.compare(@rows[a], @rows[b]) != :tied)
+  DecidingKey { index, name: @keys[index].name }
 }

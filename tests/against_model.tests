@@ -1,4 +1,4 @@
-import multisort { Ordering }
+import multisort { DecidingKey, Ordering }
 import ./model { Choice, Record }
 
 data Numbered { index: Int, record: Record }
@@ -46,6 +46,16 @@ fn expect_same(ordering: Ordering<Numbered>, records: [Record], choices: [Choice
   expect ordering.ties() == model.ties(records, choices)
   for position, index in order {
     expect ordering.input_index(position) == index and ordering.at(position).index == index
+  }
+
+  ranks = order.map(index => model.ranks(records[index], choices))
+  for a in 0..records.size {
+    for b in 0..records.size {
+      agreed = ranks[a].common_prefix(ranks[b]).size
+      expected =
+        choices.get(agreed).map(choice => DecidingKey { index: agreed, name: choice.field.name })
+      expect ordering.deciding_key(a, b) == expected
+    }
   }
 }
 

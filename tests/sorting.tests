@@ -1,4 +1,4 @@
-import multisort { Direction, Missing, Ordering, Tie }
+import multisort { DecidingKey, Direction, Missing, Ordering, Tie }
 import ./staff { Employee, department, hired, name, names, staff, staff_table }
 
 test "by department, then by newest hire, with blank dates last" {
@@ -20,6 +20,18 @@ test "each key refines only the groups that are still tied" {
   ordering.then_by("name", name, :descending)
   expect names(ordering) == "Ed Cy Ann Flo Gus Di Bo"
   expect ordering.ties().is_empty()
+}
+
+test "the deciding key is the first one on which two rows differ" {
+  ordering = staff_table()  // Di Bo Gus | Flo | Cy Ann Ed
+  expect ordering.deciding_key(0, 6) == DecidingKey { index: 0, name: "department" }
+  expect ordering.deciding_key(0, 2) == DecidingKey { index: 1, name: "hired" }
+  expect ordering.deciding_key(6, 4) == DecidingKey { index: 1, name: "hired" }
+  expect ordering.deciding_key(1, 2) is none
+
+  // Flo's date was never computed, since nobody else is in Legal.
+  expect ordering.deciding_key(3, 4)?.name == "department"
+  expect ordering.deciding_key(3, 3) is none
 }
 
 fn by_date(direction: Direction, missing: Missing) -> Text {
