@@ -8,6 +8,7 @@ pub module
 
 import ./cache { Row }
 import ./column { Column }
+import ./placement { Place, Placement }
 import ./rule { Rule }
 
 pub type Direction = rule.Direction
@@ -78,6 +79,42 @@ fn Ordering.refine(edit self, take name: Text, take column: Column<T>) {
   }
 
   @keys.push(NamedKey { name, column })
+}
+
+// Adds a record where the keys put it, after any that it ties with, and returns its position. The
+// records after it move down, so use `insert_all` to add many.
+pub fn Ordering.insert(edit self, take record: T) -> ignorable Int { @insert_all([record])[0] }
+
+// Adds records as if they had been at the end of the input, and returns the position of each. No
+// key is computed again, and an old record's is only computed if a new one is the first to tie with
+// it.
+pub fn Ordering.insert_all(edit self, take records: List<T>) -> ignorable List<Int> {
+  old_count = @records.size
+  var placement = Placement(old_count, records.size)
+  @records.append(records)
+  for edit key in @keys {
+    key.column.fill(@records, placement.rows_to_fill(@rows))
+    placement.refine(@rows, key.column)
+  }
+
+  places = placement.places()
+  spread(edit @rows, places, place => place.row)
+  spread(edit @is_tied, places, place => place.is_tied)
+
+  var positions = List.filled(places.size, 0)
+  for earlier, place in places { positions[place.row - old_count] = place.gap + earlier }
+  positions
+}
+
+// Inserts an item at each place. It works from the back, so that no old item moves twice.
+fn spread<Item: Plain>(edit items: List<Item>, places: [Place], item_for: fn(Place) -> Item) {
+  var end = items.size
+  for place in places { items.push(item_for(place)) }
+  for earlier, place in reverse places {
+    items.copy_items(place.gap, place.gap + earlier + 1, end - place.gap)
+    items[place.gap + earlier] = item_for(place)
+    end = place.gap
+  }
 }
 
 pub fn Ordering.size(self) -> Size { @records.size }

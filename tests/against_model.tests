@@ -1,5 +1,6 @@
 import multisort { DecidingKey, Ordering }
-import ./model { Choice, Record }
+import random
+import ./model { Choice, Level, Record }
 
 data Numbered { index: Int, record: Record }
 
@@ -70,4 +71,67 @@ fn sort_and_compare(records: [Record], choices: [Choice]) {
 
 test "any chain of keys sorts as the model does" (records: List<Record>, choices: List<Choice>) {
   sort_and_compare(records, choices)
+}
+
+// The model is quadratic, and runs after each step.
+type Batch = List<Record> where it.size <= 16
+type Steps = List<Step> where it.size <= 24
+type Step = then_by(Choice) | insert(Record) | insert_all(Batch)
+
+fn records_in(step: Step) -> List<Record> {
+  match step {
+    :then_by(_) => []
+    :insert(record) => [record]
+    :insert_all(records) => records
+  }
+}
+
+fn run_and_compare(first: [Record], steps: [Step]) {
+  // Adding records never undoes a tie, so a key is needed only where it's needed in the end.
+  eventual = first.list() + steps.flat_map(records_in)
+  var ordering = Ordering(numbered(first, 0)), records = first.list(), choices = List<Choice>()
+  for step in steps {
+    arrivals = numbered(records_in(step), records.size)
+    var positions = List<Int>()
+    match step {
+      :then_by(choice) => {
+        apply(edit ordering, choice, model.are_tied(eventual, choices))
+        choices.push(choice)
+      }
+      :insert(_) => positions = [ordering.insert(arrivals[0])]
+      :insert_all(_) => positions = ordering.insert_all(arrivals)
+    }
+
+    records.append(records_in(step))
+    expect_same(ordering, records, choices)
+    expect positions.map(position => ordering.input_index(position))
+      == arrivals.map(item => item.index)
+  }
+}
+
+test "keys and inserts in any order give what one sort would" (first: Batch, steps: Steps) {
+  set_time_limit(120s)
+  run_and_compare(first, steps)
+}
+
+// Generated lists are short, so this one fills several of the cache's pages.
+test "a few hundred records, in batches, sort as the model does" {
+  set_time_limit(120s)
+  var rng = random.new(7)
+  batches = [250, 1, 16].map(count => List.filled_by(count, _ => random_record(edit rng)))
+  steps: List<Step> = [
+    :then_by(Choice { field: :word, direction: :descending, missing: :last }),
+    :then_by(Choice { field: :reading, direction: :ascending, missing: :first }),
+    :then_by(Choice { field: :number, direction: :descending, missing: :first }),
+    :insert_all(batches[1]),
+    :then_by(Choice { field: :flag, direction: :ascending, missing: :last }),
+    :insert_all(batches[2]),
+  ]
+
+  run_and_compare(batches[0], steps)
+}
+
+fn random_record(edit rng: random.Rng) -> Record {
+  levels = List.filled_by(3, _ => Level.of(u8(rng.below(4))))
+  Record { number: levels[0], word: levels[1], reading: levels[2], flag: rng.below(2) == 0 }
 }
