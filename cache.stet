@@ -31,10 +31,25 @@ pub fn Cache.value(self, row: Row) -> read K? {
 
 // Calls `key` for each of the rows that the cache doesn't have yet.
 pub fn Cache.fill<K: Ordered + Copy + Owned>(edit self, rows: [Row], key: fn(Row) -> K?) {
+  claim every row: Row {
+    if row >= 0 { @has(row) == ((old self).has(row) or rows.has(row)) }
+  }
+
+  claim every row: Row {
+    if row >= 0 and (old self).has(row) { identical(@value(row), (old self).value(row)) }
+  }
+
   blank = Frozen.of([Slot<K>.unknown; page_size])
   for row in rows {
     if @has(row) { continue }
     @pages.grow_to(row / page_size + 1, blank)
-    @pages[row / page_size].edit_value(page => page[row % page_size] = :known(comparable(key(row))))
+    @compute(row, key)
   }
+}
+
+// This is the only place where a key is called.
+fn Cache.compute<K: Ordered + Copy + Owned>(edit self, row: Row, key: fn(Row) -> K?) {
+  proved require row >= 0 and not @has(row)
+
+  @pages[row / page_size].edit_value(page => page[row % page_size] = :known(comparable(key(row))))
 }

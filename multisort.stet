@@ -29,11 +29,16 @@ pub type Ordering<T> {
   is_tied: List<Bool>,
   keys: List<NamedKey<T>>,
 }
+  claim @is_tied.size == @records.size and @rows.size == @records.size
+  // Every record is at exactly one position.
+  claim is_permutation(@rows, range_list(0, @records.size))
 
 type NamedKey<T> { name: Text, column: Column<T> }
 
 // With no keys yet, the records are all tied, and so are in input order.
 pub fn Ordering.new(take records: List<T>) -> Ordering<T> {
+  claim identical(result.records, old records)
+
   rows = List.filled_by(records.size, row => row)
   is_tied = List.filled_by(records.size, position => position > 0)
   Ordering { records, rows, is_tied, keys: [] }
@@ -66,6 +71,15 @@ pub fn Ordering.then_by_optional<T, K: Ordered + Copy + Owned>(
 }
 
 fn Ordering.refine(edit self, take name: Text, take column: Column<T>) {
+  claim identical(@records, old @records)
+
+  // Wherever the earlier keys drew a line, it's still there and no row has crossed it.
+  claim every line in 0..@size() {
+    if not (old @is_tied)[line] {
+      not @is_tied[line] and is_permutation(@rows[..line], (old @rows)[..line])
+    }
+  }
+
   ties = @ties()
   var tied_rows = List<Row>()
   for tie in ties { tied_rows.extend(@rows[tie.start..tie.end]) }
@@ -89,10 +103,14 @@ pub fn Ordering.insert(edit self, take record: T) -> ignorable Int { @insert_all
 // key is computed again, and an old record's is only computed if a new one is the first to tie with
 // it.
 pub fn Ordering.insert_all(edit self, take records: List<T>) -> ignorable List<Int> {
+  claim identical(@records, old @records + old records)
+
   old_count = @records.size
   var placement = Placement(old_count, records.size)
   @records.append(records)
   for edit key in @keys {
+    invariant is_permutation(placement.arrivals, range_list(old_count, @records.size))
+
     key.column.fill(@records, placement.rows_to_fill(@rows))
     placement.refine(@rows, key.column)
   }
@@ -101,6 +119,10 @@ pub fn Ordering.insert_all(edit self, take records: List<T>) -> ignorable List<I
   spread(edit @rows, places, place => place.row)
   spread(edit @is_tied, places, place => place.is_tied)
 
+  prove range_list(0, @records.size)
+    == range_list(0, old_count) + range_list(old_count, @records.size)
+  prove is_permutation(@rows, old @rows + placement.arrivals)
+
   var positions = List.filled(places.size, 0)
   for earlier, place in places { positions[place.row - old_count] = place.gap + earlier }
   positions
@@ -108,11 +130,31 @@ pub fn Ordering.insert_all(edit self, take records: List<T>) -> ignorable List<I
 
 // Inserts an item at each place. It works from the back, so that no old item moves twice.
 fn spread<Item: Plain>(edit items: List<Item>, places: [Place], item_for: fn(Place) -> Item) {
+  claim items.size == old items.size + places.size
+  claim is_permutation(items, old items + places.map(item_for))
+
   var end = items.size
-  for place in places { items.push(item_for(place)) }
+  items.append(places.map(item_for))
   for earlier, place in reverse places {
+    invariant 0 <= end <= old items.size and items.size == old items.size + places.size
+    invariant identical(items[..end], (old items)[..end])
+    invariant is_permutation(
+      items[end + earlier..],
+      (old items)[end..] + places.map(item_for)[earlier..],
+    )
+
+    spec done = items[end + earlier + 1..]
     items.copy_items(place.gap, place.gap + earlier + 1, end - place.gap)
     items[place.gap + earlier] = item_for(place)
+    prove identical(
+      items[place.gap + earlier..],
+      [item_for(place)] + (old items)[place.gap..end] + done,
+    )
+    prove identical((old items)[place.gap..], (old items)[place.gap..end] + (old items)[end..])
+    prove identical(
+      places.map(item_for)[earlier..],
+      [item_for(place)] + places.map(item_for)[earlier + 1..],
+    )
     end = place.gap
   }
 }
@@ -120,7 +162,13 @@ fn spread<Item: Plain>(edit items: List<Item>, places: [Place], item_for: fn(Pla
 pub fn Ordering.size(self) -> Size { @records.size }
 
 // Returns a copy of the records, in sorted order.
-pub fn Ordering.sorted<T: Copy>(self) -> List<T> { @rows.map(row => @records[row]) }
+pub fn Ordering.sorted<T: Copy>(self) -> List<T> {
+  claim is_permutation(result, @records)
+
+  proof permutation_map(@rows, range_list(0, @size()), row => @records[row])
+  prove identical(range_list(0, @size()).map(row => @records[row]), @records)
+  @rows.map(row => @records[row])
+}
 
 // Returns the record at a position, without copying it.
 pub fn Ordering.at(self, position: Int) -> read T {
@@ -138,6 +186,11 @@ pub fn Ordering.input_index(self, position: Int) -> Int {
 
 // Returns each group of two or more records that no key has separated, from first to last.
 pub fn Ordering.ties(self) -> List<Tie> {
+  claim every tie in result { 0 <= tie.start and tie.start + 2 <= tie.end <= @size() }
+  claim every tie in result {
+    every at in tie.start + 1..tie.end { @is_tied[at] }
+  }
+
   var ties = List<Tie>(), start = 0
   for end in 1..@is_tied.size + 1 {
     if end < @is_tied.size and @is_tied[end] { continue }

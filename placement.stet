@@ -18,7 +18,7 @@ fn Group.is_tie(self) -> Bool { @arrivals.size() + @among.size() > 1 }
 pub data Place { row: Row, gap: Int, is_tied: Bool }
 
 // The new rows, sorted by the keys so far, and their groups in the same order.
-pub type Placement { arrivals: List<Row>, groups: List<Group> }
+pub type Placement { pub readonly arrivals: List<Row>, groups: List<Group> }
 
 // Starts with the rows from `old_count` on as the new ones, and everything tied.
 pub fn Placement.new(old_count: Size, new_count: Size) -> Placement {
@@ -45,12 +45,16 @@ pub fn Placement.rows_to_fill(self, sorted: [Row]) -> List<Row> {
 
 // Splits each tie by the next key.
 pub fn Placement.refine<T>(edit self, sorted: [Row], column: Column<T>) {
+  claim is_permutation(@arrivals, old @arrivals)
+
   for group in @groups.take() {
     if group.is_tie() { @split(group, sorted, column) } else { @groups.push(group) }
   }
 }
 
 fn Placement.split<T>(edit self, group: Group, sorted: [Row], column: Column<T>) {
+  claim is_permutation(@arrivals, old @arrivals)
+
   Span { start: first, end: last } = group.arrivals
   column.sort(edit @arrivals[first..last])
 
@@ -74,12 +78,13 @@ fn find_tied<T>(sorted: [Row], span: Span, row: Row, column: Column<T>) -> Span 
 
 // Returns the new rows' places in sorted order. Each goes after the old rows that it ties with.
 pub fn Placement.places(self) -> List<Place> {
-  var places = List<Place>()
-  for group in @groups {
-    for at in group.arrivals.start..group.arrivals.end {
-      is_tied = at > group.arrivals.start or group.among.size() > 0
-      places.push(Place { row: @arrivals[at], gap: group.among.end, is_tied })
-    }
+  claim result.map(place => place.row) == @arrivals
+
+  var places = List<Place>(), current = 0
+  for at, row in @arrivals {
+    if at == @groups[current].arrivals.end { current += 1 }
+    Group { arrivals, among } = @groups[current]
+    places.push(Place { row, gap: among.end, is_tied: at > arrivals.start or among.size() > 0 })
   }
 
   places
