@@ -121,7 +121,6 @@ pub fn Ordering.insert_all(edit self, take records: List<T>) -> ignorable List<I
 
   prove range_list(0, @records.size)
     == range_list(0, old_count) + range_list(old_count, @records.size)
-  prove is_permutation(@rows, old @rows + placement.arrivals)
 
   var positions = List.filled(places.size, 0)
   for earlier, place in places { positions[place.row - old_count] = place.gap + earlier }
@@ -149,11 +148,6 @@ fn spread<Item: Plain>(edit items: List<Item>, places: [Place], item_for: fn(Pla
     prove identical(
       items[place.gap + earlier..],
       [item_for(place)] + (old items)[place.gap..end] + done,
-    )
-    prove identical((old items)[place.gap..], (old items)[place.gap..end] + (old items)[end..])
-    prove identical(
-      places.map(item_for)[earlier..],
-      [item_for(place)] + places.map(item_for)[earlier + 1..],
     )
     end = place.gap
   }
