@@ -15,3 +15,7 @@
    That goes for the whole life of an ordering, inserts included.
 6. The ties and the deciding key that I'm told of are the real ones.
 7. Inserting records gives the ordering that I'd have had if they'd been at the end of my input.
+
+## Other rules
+- Two keys may have the same name. A deciding key's `index` tells them apart.
+- A row has no deciding key against itself.
