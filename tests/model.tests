@@ -50,3 +50,19 @@ pub fn are_tied(records: [Record], choices: [Choice]) -> List<Bool> {
   all_ranks = records.map(record => ranks(record, choices))
   all_ranks.map(mine => all_ranks.count(other => other == mine) > 1)
 }
+
+// One call of a key, for the record with this input index.
+pub data Call { field: Field, index: Int }
+
+// Counts the calls that it takes to sort these records: one of each key, for each record that the
+// keys before it leave tied.
+pub fn calls(records: [Record], choices: [Choice]) -> Map<Call, Int> {
+  var found = Map<Call, Int>()
+  for count, choice in choices {
+    for index, is_tied in are_tied(records, choices[..count]) {
+      if is_tied { found.increment(Call { field: choice.field, index }) }
+    }
+  }
+
+  found
+}
