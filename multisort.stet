@@ -185,8 +185,37 @@ pub fn Ordering.ties(self) -> List<Tie> {
     every at in tie.start + 1..tie.end { @is_tied[at] }
   }
 
+  // No group is cut short, left out or repeated.
+  claim every tie in result {
+    (tie.start == 0 or not @is_tied[tie.start]) and (tie.end == @size() or not @is_tied[tie.end])
+  }
+
+  claim every at in 1..@size() {
+    if @is_tied[at] {
+      any tie in result { tie.start < at < tie.end }
+    }
+  }
+
+  claim every later in 0..result.size {
+    every earlier in 0..later { result[earlier].end <= result[later].start }
+  }
+
   var ties = List<Tie>(), start = 0
   for end in 1..@is_tied.size + 1 {
+    invariant 0 <= start < end and (start == 0 or start == @size() or not @is_tied[start])
+    invariant end <= @size() or start == @size()
+    invariant every tie in ties {
+      0 <= tie.start < tie.end <= start
+        and (tie.start == 0 or not @is_tied[tie.start])
+        and (tie.end == @size() or not @is_tied[tie.end])
+    }
+
+    invariant every at in 1..start {
+      if @is_tied[at] {
+        any tie in ties { tie.start < at < tie.end }
+      }
+    }
+
     if end < @is_tied.size and @is_tied[end] { continue }
     if end - start > 1 { ties.push(Tie { start, end }) }
     start = end
