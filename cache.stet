@@ -1,6 +1,6 @@
 // Remembers what one key function returned for each row, so that it's never asked twice.
 
-import ./rule { comparable }
+import ./rule { answer, comparable }
 
 // A row is a record's index in the input, which never changes.
 pub type Row = Int
@@ -23,10 +23,19 @@ pub fn Cache.has(self, row: Row) -> Bool {
 
 // Returns the row's value, or none if that's missing.
 pub fn Cache.value(self, row: Row) -> read K? {
+  claim @holds(row, result)
+
   match @pages[row / page_size][row % page_size] {
     :known(value) => value
     :unknown => panic("a row's key is computed before the row is compared")
   }
+}
+
+pub spec fn Cache.holds(self, row: Row, value: K?) -> Bool {
+  row >= 0
+    and @has(row)
+    and @pages[row / page_size][row % page_size] is :known(held)
+    and identical(held, value)
 }
 
 // Calls `key` for each of the rows that the cache doesn't have yet.
@@ -36,7 +45,15 @@ pub fn Cache.fill<K: Ordered + Copy + Owned>(edit self, rows: [Row], key: fn(Row
   }
 
   claim every row: Row {
-    if row >= 0 and (old self).has(row) { identical(@value(row), (old self).value(row)) }
+    every value: K? {
+      if (old self).holds(row, value) { @holds(row, value) }
+    }
+  }
+
+  claim every row: Row {
+    if row >= 0 and @has(row) and not (old self).has(row) {
+      answer(key, row) is some(given) and @holds(row, given.value)
+    }
   }
 
   blank = Frozen.of([Slot<K>.unknown; page_size])
