@@ -65,3 +65,10 @@ fn compare_records<T, K: Ordered + Copy + Owned>(
 ) -> Comparison? {
   rule.compare((try answer(key.value, a)).value, (try answer(key.value, b)).value)
 }
+
+// Compares two records by the first criterion on which they differ.
+pub spec fn compare_by<T>(chain: [Criterion<T>], a: T, b: T) -> Comparison {
+  last = chain.last() else return :tied
+  earlier = compare_by(chain[..chain.size - 1], a, b)
+  if earlier == :tied { last.compare(a, b) } else { earlier }
+}

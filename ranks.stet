@@ -1,0 +1,120 @@
+// Stands a number in for each record, so that the proofs about sorting and inserting are just about
+// numbers. Nothing here runs.
+
+import ./cache { Row }
+import ./criterion { Criterion, compare_by }
+import ./rule { Comparison }
+
+// A rank for each row. A lower one goes first, and equal ones tie.
+pub spec type Ranks { values: List<Int> }
+
+pub spec fn Ranks.size(self) -> Int { @values.size }
+
+pub spec fn Ranks.at(self, row: Row) -> Int {
+  opaque
+
+  @values.get(row) else 0
+}
+
+pub spec fn Ranks.compare(self, a: Row, b: Row) -> Comparison {
+  if @at(a) < @at(b) { :before } else if @at(a) == @at(b) { :tied } else { :after }
+}
+
+// The order of a stable sort: by rank, and then in input order.
+pub spec fn Ranks.precedes(self, a: Row, b: Row) -> Bool {
+  @at(a) < @at(b) or (@at(a) == @at(b) and a < b)
+}
+
+pub spec fn Ranks.orders(self, rows: [Row]) -> Bool { @orders_part(rows, 0, rows.size) }
+
+pub spec fn Ranks.orders_part(self, rows: [Row], start: Int, end: Int) -> Bool {
+  0 <= start <= end <= rows.size and every later in start..end {
+    every earlier in start..later { @precedes(rows[earlier], rows[later]) }
+  }
+}
+
+// True if `is_tied` says which rows have the same rank as the one before them.
+pub spec fn Ranks.marks_ties(self, rows: [Row], is_tied: [Bool]) -> Bool {
+  is_tied.size == rows.size and every at in 0..rows.size {
+    is_tied[at] == (at > 0 and @at(rows[at - 1]) == @at(rows[at]))
+  }
+}
+
+// A record's rank is the number of records that the chain puts before it.
+pub spec fn ranks_by<T>(chain: [Criterion<T>], records: [T]) -> Ranks {
+  opaque
+
+  claim result.size() == records.size
+  claim every a in 0..records.size {
+    every b in 0..records.size {
+      result.compare(a, b) == compare_by(chain, records[a], records[b])
+    }
+  }
+
+  prove every a in 0..records.size {
+    every b in 0..records.size {
+      (rank(chain, records, records[a]) < rank(chain, records, records[b]))
+          == (compare_by(chain, records[a], records[b]) == :before)
+        and (rank(chain, records, records[a]) == rank(chain, records, records[b]))
+          == (compare_by(chain, records[a], records[b]) == :tied)
+    }
+  } by {
+    ranks_follow_chain(chain, records, a, b)
+  }
+
+  Ranks { values: records.map(record => rank(chain, records, record)) }
+}
+
+spec fn rank<T>(chain: [Criterion<T>], records: [T], record: T) -> Int {
+  records.count(other => compare_by(chain, other, record) == :before)
+}
+
+proof fn ranks_follow_chain<T>(chain: [Criterion<T>], records: [T], a: Row, b: Row) {
+  require 0 <= a < records.size, 0 <= b < records.size
+
+  spec comparison = compare_by(chain, records[a], records[b])
+  claim (rank(chain, records, records[a]) < rank(chain, records, records[b]))
+    == (comparison == :before)
+  claim (rank(chain, records, records[a]) == rank(chain, records, records[b]))
+    == (comparison == :tied)
+
+  chain_is_consistent(chain, records[a], records[b], records[a])
+  chain_is_consistent(chain, records[b], records[a], records[b])
+  rank_rises(chain, records, records[a], records[b], a)
+  rank_rises(chain, records, records[b], records[a], b)
+}
+
+// Whatever is before a is before b too, and a itself counts only for b.
+proof fn rank_rises<T>(chain: [Criterion<T>], records: [T], a: T, b: T, row: Row) {
+  claim if compare_by(chain, b, a) != :before { rank(chain, records, a) <= rank(chain, records, b) }
+  claim if compare_by(chain, a, b) == :before
+      and 0 <= row < records.size
+      and identical(records[row], a) {
+    rank(chain, records, a) < rank(chain, records, b)
+  }
+
+  if records.last() is some(last) {
+    rank_rises(chain, records[..records.size - 1], a, b, row)
+    chain_is_consistent(chain, last, b, a)
+    chain_is_consistent(chain, a, b, a)
+    chain_is_consistent(chain, a, a, a)
+  }
+}
+
+proof fn chain_is_consistent<T>(chain: [Criterion<T>], a: T, b: T, c: T) {
+  claim (compare_by(chain, a, b) == :before) == (compare_by(chain, b, a) == :after)
+  claim (compare_by(chain, a, b) == :tied) == (compare_by(chain, b, a) == :tied)
+  claim if compare_by(chain, a, c) == :before {
+    compare_by(chain, a, b) == :before or compare_by(chain, b, c) == :before
+  }
+
+  if chain.size > 0 {
+    earlier = chain[..chain.size - 1]
+    chain_is_consistent(earlier, a, b, c)
+    chain_is_consistent(earlier, a, c, b)
+    chain_is_consistent(earlier, b, a, c)
+    chain_is_consistent(earlier, b, c, a)
+    chain_is_consistent(earlier, c, a, b)
+    chain_is_consistent(earlier, c, b, a)
+  }
+}
