@@ -6,7 +6,8 @@
 // A proof can't see that argument either, so Column's claims say what the two functions do.
 
 import ./cache { Cache, Row }
-import ./criterion { Criterion }
+import ./criterion { Criterion, compare_by }
+import ./ranks { Ranks, Refinement, ranks_by }
 import ./rule { Comparison, Rule, answer }
 
 pub type Column<T> {
@@ -75,15 +76,62 @@ pub fn Column.fill(edit self, records: [T], rows: [Row]) {
 
 // Says where row a goes in relation to row b. Both have to have been filled.
 pub fn Column.compare(self, a: Row, b: Row) -> Comparison {
-  claim if @sources.get(a) is some(x) and @sources.get(b) is some(y) {
-    result == @criterion.compare(x, y)
-  }
+  claim if @verdict(a, b) is some(verdict) { result == verdict }
 
   @comparer(a, b)
 }
 
-// Sorts some filled rows, keeping those that tie in the order that they had.
-pub fn Column.sort(self, edit rows: [Row]) { rows.sort_with((a, b) => @compare(a, b) == :before) }
+// Sorts some rows that the earlier keys left tied, keeping those that still tie in input order.
+pub fn Column.sort(self, edit rows: [Row], step: ProofOnly<Refinement>) {
+  proved require @breaks_ties(step), step.coarse.has_rows(rows), step.coarse.orders(rows)
+  proved require every row in rows { step.coarse.at(row) == step.coarse.at(rows[0]) }
+  claim is_permutation(rows, old rows) and step.fine.orders(rows)
+
+  prove if rows.size > 1 {
+    every a in rows {
+      every b in rows { @verdict(a, b) == step.fine.compare(a, b) }
+    }
+  } by {
+    prove rows[0] != rows[1]
+  }
+
+  rows.sort_with((a, b) => @compare(a, b) == :before)
+}
+
+// True if it has values from these records for the rows that the ranks leave tied, and no others.
+pub spec fn Column.is_filled_for(self, records: [T], ranks: Ranks) -> Bool {
+  every row: Row {
+    identical(@sources.get(row), if ranks.is_tied(row) { records.get(row) } else { none })
+  }
+}
+
+// True if it can compare any two rows that the coarse ranks tie, and does so as the fine ones do.
+pub spec fn Column.breaks_ties(self, step: Refinement) -> Bool {
+  step.keeps_order() and every a in 0..step.coarse.size() {
+    every b in 0..step.coarse.size() {
+      if a != b and step.coarse.at(a) == step.coarse.at(b) {
+        @verdict(a, b) == step.fine.compare(a, b) and @verdict(a, a) == :tied
+      }
+    }
+  }
+}
+
+// How two rows' records compare, or none if either row hasn't been filled.
+pub spec fn Column.verdict(self, a: Row, b: Row) -> Comparison? {
+  @criterion.compare(try @sources.get(a), try @sources.get(b))
+}
+
+pub proof fn filled_column_breaks_ties<T>(
+  column: Column<T>,
+  earlier: [Criterion<T>],
+  records: [T],
+) {
+  require column.is_filled_for(records, ranks_by(earlier, records))
+  claim column.breaks_ties(Refinement {
+    coarse: ranks_by(earlier, records),
+    fine: ranks_by(earlier + [column.criterion], records),
+  })
+}
 
 fn hide<T, K: Ordered + Copy + Owned>(take typed: Typed<T, K>) -> Column<T> {
   claim identical(result.criterion, typed.criterion) and identical(result.sources, typed.sources)

@@ -7,8 +7,10 @@
 pub module
 
 import ./cache { Row }
-import ./column { Column }
+import ./column { Column, filled_column_breaks_ties }
+import ./criterion { Criterion, compare_by }
 import ./placement { Place, Placement }
+import ./ranks { Ranks, Refinement, neighbors_give_order, ranks_by, ties_are_neighbors }
 import ./rule { Rule }
 
 pub type Direction = rule.Direction
@@ -32,8 +34,17 @@ pub type Ordering<T> {
   claim @is_tied.size == @records.size and @rows.size == @records.size
   // Every record is at exactly one position.
   claim is_permutation(@rows, range_list(0, @records.size))
+  // The rows are in the order of the keys, and those that tie are in input order.
+  claim ranks_by(chain_of(@keys), @records).orders(@rows)
+  claim ranks_by(chain_of(@keys), @records).marks_ties(@rows, @is_tied)
+  // Each key has been computed for just the records that the earlier keys leave tied.
+  claim every index, key in @keys {
+    key.column.is_filled_for(@records, ranks_by(chain_of(@keys)[..index], @records))
+  }
 
 type NamedKey<T> { name: Text, column: Column<T> }
+
+spec fn chain_of<T>(keys: [NamedKey<T>]) -> [Criterion<T>] { keys.map(key => key.column.criterion) }
 
 // With no keys yet, the records are all tied, and so are in input order.
 pub fn Ordering.new(take records: List<T>) -> Ordering<T> {
@@ -71,6 +82,7 @@ pub fn Ordering.then_by_optional<T, K: Ordered + Copy + Owned>(
 }
 
 fn Ordering.refine(edit self, take name: Text, take column: Column<T>) {
+  proved require column.sources.is_empty()
   claim identical(@records, old @records)
 
   // Wherever the earlier keys drew a line, it's still there and no row has crossed it.
@@ -80,19 +92,124 @@ fn Ordering.refine(edit self, take name: Text, take column: Column<T>) {
     }
   }
 
-  ties = @ties()
-  var tied_rows = List<Row>()
-  for tie in ties { tied_rows.extend(@rows[tie.start..tie.end]) }
-  column.fill(@records, tied_rows)
+  spec chain = chain_of(@keys)
+  spec step = Refinement {
+    coarse: ranks_by(chain, @records),
+    fine: ranks_by(chain + [column.criterion], @records),
+  }
 
-  for tie in ties {
-    column.sort(edit @rows[tie.start..tie.end])
-    for at in tie.start + 1..tie.end {
-      @is_tied[at] = column.compare(@rows[at - 1], @rows[at]) == :tied
+  ties = @ties()
+  column.fill(@records, @tied_rows())
+  proof filled_column_breaks_ties(column, chain, @records)
+
+  for done, tie in ties {
+    invariant @rows.size == @records.size and @is_tied.size == @records.size
+    invariant is_permutation(@rows, old @rows)
+    invariant every at, row in @rows {
+      0 <= row < @records.size and step.coarse.at(row) == step.coarse.at((old @rows)[at])
+    }
+
+    invariant every at in 0..@rows.size { (old @is_tied)[at] or not @is_tied[at] }
+    invariant every line in 0..@rows.size {
+      (old @is_tied)[line] or is_permutation(@rows[..line], (old @rows)[..line])
+    }
+
+    invariant every later in done..ties.size {
+      every at in ties[later].start..ties[later].end { @rows[at] == (old @rows)[at] }
+    }
+
+    invariant every earlier in 0..done {
+      every at in ties[earlier].start + 1..ties[earlier].end {
+        step.fine.is_in_place(@rows, @is_tied, at)
+      }
+    }
+
+    split(edit @rows, edit @is_tied, tie, column, proof_only(step))
+  }
+
+  prove every at in 1..@rows.size {
+    if (old @is_tied)[at] { step.fine.is_in_place(@rows, @is_tied, at) }
+  }
+
+  prove every at in 1..@rows.size {
+    (old @is_tied)[at] or step.coarse.at(@rows[at - 1]) < step.coarse.at(@rows[at])
+  }
+
+  prove every at in 1..@rows.size { step.fine.is_in_place(@rows, @is_tied, at) }
+  proof neighbors_give_order(step.fine, @rows)
+  spec criterion = column.criterion
+  @keys.push(NamedKey { name, column })
+  prove identical(chain_of(@keys), chain + [criterion])
+  prove every index in 0..@keys.size { identical(chain_of(@keys)[..index], chain[..index]) }
+}
+
+fn Ordering.tied_rows(self) -> List<Row> {
+  spec ranks = ranks_by(chain_of(@keys), @records)
+  claim every row: Row { result.has(row) == ranks.is_tied(row) }
+
+  ties = @ties()
+  var rows = List<Row>()
+  for done, tie in ties {
+    invariant every row in rows { ranks.is_tied(row) }
+    invariant every earlier in ties[..done] {
+      every at in earlier.start..earlier.end { rows.has(@rows[at]) }
+    }
+
+    prove every at in tie.start..tie.end { ranks.is_tied(@rows[at]) } by {
+      ties_are_neighbors(ranks, @rows, @is_tied, at)
+    }
+
+    rows.extend(@rows[tie.start..tie.end])
+  }
+
+  prove every at, row in @rows {
+    if ranks.is_tied(row) { rows.has(row) }
+  } by {
+    ties_are_neighbors(ranks, @rows, @is_tied, at)
+  }
+
+  prove every row in 0..@size() { @rows.has(row) }
+  rows
+}
+
+// Sorts one tie by the next key, and marks the rows in it that still tie.
+fn split<T>(
+  edit rows: [Row],
+  edit is_tied: [Bool],
+  tie: Tie,
+  column: Column<T>,
+  step: ProofOnly<Refinement>,
+) {
+  proved require is_tied.size == rows.size and column.breaks_ties(step)
+  proved require step.coarse.has_rows(rows), step.coarse.orders_part(rows, tie.start, tie.end)
+  proved require every at in tie.start + 1..tie.end {
+    step.coarse.at(rows[at - 1]) == step.coarse.at(rows[at])
+  }
+
+  claim is_permutation(rows, old rows)
+  claim every line in 0..rows.size {
+    tie.start < line < tie.end or is_permutation(rows[..line], (old rows)[..line])
+  }
+
+  claim step.coarse.has_rows(rows)
+  claim every at, row in rows { step.coarse.at(row) == step.coarse.at((old rows)[at]) }
+  claim every at, row in rows { tie.start <= at < tie.end or row == (old rows)[at] }
+  claim every at in 0..rows.size {
+    if tie.start < at < tie.end {
+      step.fine.is_in_place(rows, is_tied, at)
+    } else {
+      is_tied[at] == (old is_tied)[at]
     }
   }
 
-  @keys.push(NamedKey { name, column })
+  prove every at in tie.start..tie.end {
+    step.coarse.at(rows[at]) == step.coarse.at(rows[tie.start])
+  }
+
+  column.sort(edit rows[tie.start..tie.end], step)
+  for at in tie.start + 1..tie.end {
+    is_tied[at] = column.compare(rows[at - 1], rows[at]) == :tied
+  }
 }
 
 // Adds a record where the keys put it, after any that it ties with, and returns its position. The

@@ -56,7 +56,7 @@ fn Placement.split<T>(edit self, group: Group, sorted: [Row], column: Column<T>)
   claim is_permutation(@arrivals, old @arrivals)
 
   Span { start: first, end: last } = group.arrivals
-  column.sort(edit @arrivals[first..last])
+  @arrivals[first..last].sort_with((a, b) => column.compare(a, b) == :before)
 
   var start = first
   for end in first + 1..last + 1 {

@@ -40,6 +40,51 @@ pub spec fn Ranks.marks_ties(self, rows: [Row], is_tied: [Bool]) -> Bool {
   }
 }
 
+// True if the row at a position belongs after the one before it, and is rightly marked.
+pub spec fn Ranks.is_in_place(self, rows: [Row], is_tied: [Bool], at: Int) -> Bool {
+  0 < at < rows.size
+    and at < is_tied.size
+    and @precedes(rows[at - 1], rows[at])
+    and is_tied[at] == (@at(rows[at - 1]) == @at(rows[at]))
+}
+
+pub spec fn Ranks.has_rows(self, rows: [Row]) -> Bool {
+  every row in rows { 0 <= row < @size() }
+}
+
+// True if some other row has the same rank.
+pub spec fn Ranks.is_tied(self, row: Row) -> Bool {
+  0 <= row < @size() and any other in 0..@size() { other != row and @at(other) == @at(row) }
+}
+
+// The ranks before and after one more key.
+pub spec data Refinement { coarse: Ranks, fine: Ranks }
+
+// True if the key overrules none of the earlier ones.
+pub spec fn Refinement.keeps_order(self) -> Bool {
+  @fine.size() == @coarse.size() and every a in 0..@coarse.size() {
+    every b in 0..@coarse.size() {
+      if @coarse.at(a) < @coarse.at(b) { @fine.at(a) < @fine.at(b) }
+    }
+  }
+}
+
+pub proof fn neighbors_give_order(ranks: Ranks, rows: [Row]) {
+  require every at in 1..rows.size { ranks.precedes(rows[at - 1], rows[at]) }
+  claim ranks.orders(rows)
+
+  prove every end in 0..rows.size + 1 { ranks.orders_part(rows, 0, end) }
+}
+
+pub proof fn ties_are_neighbors(ranks: Ranks, rows: [Row], is_tied: [Bool], at: Int) {
+  require is_permutation(rows, range_list(0, ranks.size())), 0 <= at < rows.size
+  require ranks.orders(rows), ranks.marks_ties(rows, is_tied)
+  claim ranks.is_tied(rows[at]) == (is_tied[at] or (at + 1 < rows.size and is_tied[at + 1]))
+
+  prove ranks.has_rows(rows)
+  prove every row in 0..ranks.size() { rows.has(row) }
+}
+
 // A record's rank is the number of records that the chain puts before it.
 pub spec fn ranks_by<T>(chain: [Criterion<T>], records: [T]) -> Ranks {
   opaque
