@@ -81,8 +81,25 @@ pub fn Column.compare(self, a: Row, b: Row) -> Comparison {
   @comparer(a, b)
 }
 
-// Sorts some rows that the earlier keys left tied, keeping those that still tie in input order.
-pub fn Column.sort(self, edit rows: [Row], step: ProofOnly<Refinement>) {
+// Sorts the rows in `start..end`, which the earlier keys left tied. Those that still tie stay in
+// input order.
+pub fn Column.sort_part(self, edit rows: [Row], start: Int, end: Int, step: ProofOnly<Refinement>) {
+  proved require @breaks_ties(step),
+    step.coarse.has_rows(rows),
+    step.coarse.orders_part(rows, start, end)
+  proved require every at in start..end { step.coarse.at(rows[at]) == step.coarse.at(rows[start]) }
+  claim is_permutation(rows, old rows) and step.coarse.has_rows(rows)
+  claim step.fine.orders_part(rows, start, end)
+  claim every at, row in rows { step.coarse.at(row) == step.coarse.at((old rows)[at]) }
+  claim every at, row in rows { start <= at < end or row == (old rows)[at] }
+  claim every line in 0..rows.size {
+    start < line < end or is_permutation(rows[..line], (old rows)[..line])
+  }
+
+  @sort(edit rows[start..end], step)
+}
+
+fn Column.sort(self, edit rows: [Row], step: ProofOnly<Refinement>) {
   proved require @breaks_ties(step), step.coarse.has_rows(rows), step.coarse.orders(rows)
   proved require every row in rows { step.coarse.at(row) == step.coarse.at(rows[0]) }
   claim is_permutation(rows, old rows) and step.fine.orders(rows)

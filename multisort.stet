@@ -206,7 +206,7 @@ fn split<T>(
     step.coarse.at(rows[at]) == step.coarse.at(rows[tie.start])
   }
 
-  column.sort(edit rows[tie.start..tie.end], step)
+  column.sort_part(edit rows, tie.start, tie.end, step)
   for at in tie.start + 1..tie.end {
     is_tied[at] = column.compare(rows[at - 1], rows[at]) == :tied
   }
@@ -225,14 +225,23 @@ pub fn Ordering.insert_all(edit self, take records: List<T>) -> ignorable List<I
   old_count = @records.size
   var placement = Placement(old_count, records.size)
   @records.append(records)
-  for edit key in @keys {
+  spec chain = chain_of(@keys)
+  for index, edit key in @keys {
     invariant is_permutation(placement.arrivals, range_list(old_count, @records.size))
 
-    key.column.fill(@records, placement.rows_to_fill(@rows))
-    placement.refine(@rows, key.column)
+    key.column.fill(
+      @records,
+      placement.rows_to_fill(@rows, proof_only(ranks_by(chain[..index], @records))),
+    )
+    spec step = Refinement {
+      coarse: ranks_by(chain[..index], @records),
+      fine: ranks_by(chain[..index + 1], @records),
+    }
+
+    placement.refine(@rows, key.column, proof_only(step))
   }
 
-  places = placement.places()
+  places = placement.places(@rows, proof_only(ranks_by(chain, @records)))
   spread(edit @rows, places, place => place.row)
   spread(edit @is_tied, places, place => place.is_tied)
 

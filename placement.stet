@@ -2,10 +2,19 @@
 
 import ./cache { Row }
 import ./column { Column }
+import ./ranks { Ranks, Refinement, has_each_row, neighbors_give_order }
 
 type Span { start: Int, end: Int }
 
 fn Span.size(self) -> Int { @end - @start }
+
+// True if the rows before the span have lower ranks, those in it have this one, and the rest have
+// higher ones.
+spec fn Span.is_run(self, rows: [Row], ranks: Ranks, rank: Int) -> Bool {
+  0 <= @start <= @end <= rows.size and every at, row in rows {
+    (at < @start) == (ranks.at(row) < rank) and (at < @end) == (ranks.at(row) <= rank)
+  }
+}
 
 // Some new rows and all the sorted rows that they tie with so far. If there are none of those,
 // `among` is the gap where the new rows go.
@@ -13,12 +22,55 @@ type Group { arrivals: Span, among: Span }
 
 fn Group.is_tie(self) -> Bool { @arrivals.size() + @among.size() > 1 }
 
+spec fn Group.is_right(self, arrivals: [Row], sorted: [Row], ranks: Ranks) -> Bool {
+  first = arrivals.get(@arrivals.start) else return false
+  rank = ranks.at(first)
+  @arrivals.start < @arrivals.end
+    and @arrivals.is_run(arrivals, ranks, rank)
+    and @among.is_run(sorted, ranks, rank)
+}
+
+// True if the groups have the first `count` arrivals between them, in order.
+spec fn cover(groups: [Group], count: Int) -> Bool {
+  count == start_of(groups, groups.size)
+    and every at, group in groups { group.arrivals.start == start_of(groups, at) }
+}
+
+spec fn start_of(groups: [Group], at: Int) -> Int {
+  if 0 < at <= groups.size { groups[at - 1].arrivals.end } else { 0 }
+}
+
 // Where a new row goes. `gap` is the number of old rows that come before it, and `is_tied` says
 // whether it ties with the row that will be just before it, old or new.
 pub data Place { row: Row, gap: Int, is_tied: Bool }
 
+// True if the places are in order, and each is where the ranks put its row.
+pub spec fn are_right(places: [Place], sorted: [Row], ranks: Ranks) -> Bool {
+  every earlier, place in places {
+    rank = ranks.at(place.row)
+    0 <= place.gap <= sorted.size <= place.row
+      and (earlier == 0 or ranks.precedes(places[earlier - 1].row, place.row))
+      and (every at, row in sorted { (at < place.gap) == (ranks.at(row) <= rank) })
+      and place.is_tied
+        == ((earlier > 0 and ranks.at(places[earlier - 1].row) == rank)
+          or (place.gap > 0 and ranks.at(sorted[place.gap - 1]) == rank))
+  }
+}
+
 // The new rows, sorted by the keys so far, and their groups in the same order.
 pub type Placement { pub readonly arrivals: List<Row>, groups: List<Group> }
+
+// True if that's so, where the ranks are those of the keys so far.
+pub spec fn Placement.is_right(self, sorted: [Row], ranks: Ranks) -> Bool {
+  ranks.orders(@arrivals) and @has_right_groups(sorted, ranks, @arrivals.size)
+}
+
+spec fn Placement.has_right_groups(self, sorted: [Row], ranks: Ranks, count: Int) -> Bool {
+  (every row in sorted { 0 <= row < sorted.size })
+    and (every row in @arrivals { sorted.size <= row < ranks.size() })
+    and cover(@groups, count)
+    and every group in @groups { group.is_right(@arrivals, sorted, ranks) }
+}
 
 // Starts with the rows from `old_count` on as the new ones, and everything tied.
 pub fn Placement.new(old_count: Size, new_count: Size) -> Placement {
@@ -32,58 +84,239 @@ pub fn Placement.new(old_count: Size, new_count: Size) -> Placement {
 
 // Returns the rows that the next key has to be filled for. Old rows that tied with each other had
 // it computed then, but one that stood alone may need it now that a new row has joined it.
-pub fn Placement.rows_to_fill(self, sorted: [Row]) -> List<Row> {
+pub fn Placement.rows_to_fill(self, sorted: [Row], ranks: ProofOnly<Ranks>) -> List<Row> {
+  proved require @is_right(sorted, ranks), @has_every_row(sorted, ranks.size())
+  claim every row in result { ranks.is_tied(row) }
+  claim every row in 0..ranks.size() {
+    if ranks.is_tied(row) { result.has(row) or ranks.is_tied_among(row, sorted.size) }
+  }
+
   var rows = List<Row>()
-  for group in @groups {
+  for done, group in @groups {
+    invariant every row in rows { ranks.is_tied(row) }
+    invariant every earlier in 0..done {
+      every row: Row {
+        if @groups[earlier].needs(row, @arrivals, sorted) { rows.has(row) }
+      }
+    }
+
     if not group.is_tie() { continue }
+    proof needed_rows_are_tied(group, @arrivals, sorted, ranks)
     if group.among.size() == 1 { rows.push(sorted[group.among.start]) }
     rows.extend(@arrivals[group.arrivals.start..group.arrivals.end])
+  }
+
+  prove every row in 0..ranks.size() {
+    if ranks.is_tied(row) and not ranks.is_tied_among(row, sorted.size) { rows.has(row) }
+  } by {
+    newly_tied_row_is_needed(self, sorted, ranks, row)
   }
 
   rows
 }
 
-// Splits each tie by the next key.
-pub fn Placement.refine<T>(edit self, sorted: [Row], column: Column<T>) {
-  claim is_permutation(@arrivals, old @arrivals)
+pub spec fn Placement.has_every_row(self, sorted: [Row], count: Int) -> Bool {
+  is_permutation(sorted, range_list(0, sorted.size))
+    and is_permutation(@arrivals, range_list(sorted.size, count))
+}
 
-  for group in @groups.take() {
-    if group.is_tie() { @split(group, sorted, column) } else { @groups.push(group) }
+// True if `rows_to_fill` takes this row from this group.
+spec fn Group.needs(self, row: Row, arrivals: [Row], sorted: [Row]) -> Bool {
+  among = @among.end - @among.start
+  @arrivals.end - @arrivals.start + among > 1
+    and ((among == 1 and sorted.get(@among.start) == row)
+      or any at in @arrivals.start..@arrivals.end { arrivals.get(at) == row })
+}
+
+proof fn needed_rows_are_tied(group: Group, arrivals: [Row], sorted: [Row], ranks: Ranks) {
+  require group.is_right(arrivals, sorted, ranks), group.is_tie(), ranks.orders(arrivals)
+  require every row in sorted { 0 <= row < sorted.size }
+  require every row in arrivals { sorted.size <= row < ranks.size() }
+  claim every at in group.among.start..group.among.end { ranks.is_tied(sorted[at]) }
+  claim every at in group.arrivals.start..group.arrivals.end { ranks.is_tied(arrivals[at]) }
+
+  first = arrivals[group.arrivals.start]
+  other = if group.among.start < group.among.end {
+    sorted[group.among.start]
+  } else {
+    arrivals[group.arrivals.start + 1]
+  }
+
+  prove other != first and ranks.at(other) == ranks.at(first)
+}
+
+proof fn newly_tied_row_is_needed(placement: Placement, sorted: [Row], ranks: Ranks, row: Row) {
+  require placement.is_right(sorted, ranks), placement.has_every_row(sorted, ranks.size())
+  require ranks.is_tied(row), not ranks.is_tied_among(row, sorted.size)
+  claim any group in placement.groups { group.needs(row, placement.arrivals, sorted) }
+
+  // Of this row and one that it ties with, the later is an arrival, and its group has them both.
+  other = ranks.partner(row)
+  prove max(row, other) >= sorted.size
+  has_each_row(placement.arrivals, sorted.size, ranks.size())
+  has_each_row(sorted, 0, sorted.size)
+  prove placement.arrivals.has(max(row, other))
+  prove placement.arrivals.has(min(row, other)) or sorted.has(min(row, other))
+  group = group_with(placement.groups, placement.arrivals.find(max(row, other)) else 0)
+  prove group.arrivals.is_run(placement.arrivals, ranks, ranks.at(row))
+    and group.among.is_run(sorted, ranks, ranks.at(row))
+  prove if group.among.start + 1 < group.among.end {
+    sorted[group.among.start] != sorted[group.among.start + 1]
+  }
+
+  prove group.needs(row, placement.arrivals, sorted)
+}
+
+spec fn group_with(groups: [Group], arrival: Int) -> Group {
+  require 0 <= arrival < start_of(groups, groups.size), cover(groups, start_of(groups, groups.size))
+  claim groups.has(result) and result.arrivals.start <= arrival < result.arrivals.end
+
+  groups[groups.find_where(group => arrival < group.arrivals.end) else 0]
+}
+
+// Splits each tie by the next key.
+pub fn Placement.refine<T>(
+  edit self,
+  sorted: [Row],
+  column: Column<T>,
+  step: ProofOnly<Refinement>,
+) {
+  proved require @is_right(sorted, step.coarse), column.breaks_ties(step), step.fine.rise(sorted)
+  claim is_permutation(@arrivals, old @arrivals)
+  claim @is_right(sorted, step.fine)
+
+  @sort_groups(sorted, column, step)
+  spec arrivals = @arrivals
+  groups = @groups.take()
+  for done, group in groups {
+    invariant @arrivals == arrivals
+    invariant @has_right_groups(sorted, step.fine, start_of(groups, done))
+
+    if group.is_tie() {
+      @split(group, sorted, column, step)
+    } else {
+      prove group.is_right(@arrivals, sorted, step.fine)
+      @groups.push(group)
+    }
   }
 }
 
-fn Placement.split<T>(edit self, group: Group, sorted: [Row], column: Column<T>) {
-  claim is_permutation(@arrivals, old @arrivals)
+fn Placement.sort_groups<T>(
+  edit self,
+  _sorted: [Row],
+  column: Column<T>,
+  step: ProofOnly<Refinement>,
+) {
+  proved require @is_right(_sorted, step.coarse), column.breaks_ties(step)
+  claim is_permutation(@arrivals, old @arrivals) and step.fine.orders(@arrivals)
+  claim @has_right_groups(_sorted, step.coarse, @arrivals.size)
+
+  for done, group in @groups {
+    invariant @arrivals.size == old @arrivals.size and is_permutation(@arrivals, old @arrivals)
+    invariant every at, row in @arrivals {
+      step.coarse.at(row) == step.coarse.at((old @arrivals)[at])
+    }
+
+    invariant every at, row in @arrivals {
+      at < start_of(@groups, done) or row == (old @arrivals)[at]
+    }
+
+    invariant every at in 1..@arrivals.size {
+      at >= start_of(@groups, done) or step.fine.precedes(@arrivals[at - 1], @arrivals[at])
+    }
+
+    invariant step.coarse.has_rows(@arrivals)
+
+    column.sort_part(edit @arrivals, group.arrivals.start, group.arrivals.end, step)
+  }
+
+  proof neighbors_give_order(step.fine, @arrivals)
+}
+
+// Adds a group for each value that the key has among this group's arrivals, which are sorted by it.
+fn Placement.split<T>(
+  edit self,
+  group: Group,
+  sorted: [Row],
+  column: Column<T>,
+  step: ProofOnly<Refinement>,
+) {
+  proved require column.breaks_ties(step), step.fine.rise(sorted), step.fine.orders(@arrivals)
+  proved require group.is_right(@arrivals, sorted, step.coarse)
+  proved require @has_right_groups(sorted, step.fine, group.arrivals.start)
+  claim @arrivals == old @arrivals
+  claim @has_right_groups(sorted, step.fine, group.arrivals.end)
 
   Span { start: first, end: last } = group.arrivals
-  @arrivals[first..last].sort_with((a, b) => column.compare(a, b) == :before)
-
   var start = first
   for end in first + 1..last + 1 {
+    invariant first <= start < end and (end <= last or start == last)
+    invariant @has_right_groups(sorted, step.fine, start)
+    invariant if start < last {
+      step.fine.at(@arrivals[start]) == step.fine.at(@arrivals[end - 1])
+    }
+
+    invariant if 0 < start < last {
+      step.fine.at(@arrivals[start - 1]) < step.fine.at(@arrivals[start])
+    }
+
     row = @arrivals[start]
     if end < last and column.compare(row, @arrivals[end]) == :tied { continue }
-    among = find_tied(sorted, group.among, row, column)
-    @groups.push(Group { arrivals: Span { start, end }, among })
+    prove if end < @arrivals.size { step.fine.at(row) < step.fine.at(@arrivals[end]) }
+    arrivals = Span { start, end }
+    prove arrivals.is_run(@arrivals, step.fine, step.fine.at(row))
+    @groups.push(Group { arrivals, among: find_tied(sorted, group.among, row, column, step) })
     start = end
   }
 }
 
 // Narrows a span that's sorted by this column to the rows that tie with `row`.
-fn find_tied<T>(sorted: [Row], span: Span, row: Row, column: Column<T>) -> Span {
+fn find_tied<T>(
+  sorted: [Row],
+  span: Span,
+  row: Row,
+  column: Column<T>,
+  step: ProofOnly<Refinement>,
+) -> Span {
+  proved require column.breaks_ties(step), step.fine.rise(sorted)
+  proved require 0 <= row < step.coarse.size() and every other in sorted { 0 <= other < row }
+  proved require span.is_run(sorted, step.coarse, step.coarse.at(row))
+  claim result.is_run(sorted, step.fine, step.fine.at(row))
+
+  prove every at in span.start..span.end {
+    column.verdict(sorted[at], row) == step.fine.compare(sorted[at], row)
+  }
+
   start = span.start
     + sorted[span.start..span.end].partition_point(other => column.compare(other, row) == :before)
+  prove start == span.start or step.fine.at(sorted[start - 1]) < step.fine.at(row)
+  prove start == span.end or step.fine.at(sorted[start]) >= step.fine.at(row)
   count = sorted[start..span.end].partition_point(other => column.compare(other, row) == :tied)
+  prove count == 0 or step.fine.at(sorted[start + count - 1]) == step.fine.at(row)
+  prove start + count == span.end or step.fine.at(sorted[start + count]) > step.fine.at(row)
   Span { start, end: start + count }
 }
 
 // Returns the new rows' places in sorted order. Each goes after the old rows that it ties with.
-pub fn Placement.places(self) -> List<Place> {
+pub fn Placement.places(self, _sorted: [Row], ranks: ProofOnly<Ranks>) -> List<Place> {
+  proved require @is_right(_sorted, ranks)
   claim result.map(place => place.row) == @arrivals
+  claim are_right(result, _sorted, ranks)
 
   var places = List<Place>(), current = 0
   for at, row in @arrivals {
+    invariant places.size == at
+      and every earlier, place in places { place.row == @arrivals[earlier] }
+    invariant are_right(places, _sorted, ranks)
+    invariant if @groups.get(current) is some(group) {
+      group.arrivals.start <= at <= group.arrivals.end
+    }
+
     if at == @groups[current].arrivals.end { current += 1 }
     Group { arrivals, among } = @groups[current]
+    prove arrivals.start <= at < arrivals.end
+    prove arrivals.is_run(@arrivals, ranks, ranks.at(row))
+      and among.is_run(_sorted, ranks, ranks.at(row))
     places.push(Place { row, gap: among.end, is_tied: at > arrivals.start or among.size() > 0 })
   }
 

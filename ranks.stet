@@ -33,6 +33,13 @@ pub spec fn Ranks.orders_part(self, rows: [Row], start: Int, end: Int) -> Bool {
   }
 }
 
+// True if the ranks never fall. Rows that tie may be in any order.
+pub spec fn Ranks.rise(self, rows: [Row]) -> Bool {
+  every later in 0..rows.size {
+    every earlier in 0..later { @at(rows[earlier]) <= @at(rows[later]) }
+  }
+}
+
 // True if `is_tied` says which rows have the same rank as the one before them.
 pub spec fn Ranks.marks_ties(self, rows: [Row], is_tied: [Bool]) -> Bool {
   is_tied.size == rows.size and every at in 0..rows.size {
@@ -53,8 +60,19 @@ pub spec fn Ranks.has_rows(self, rows: [Row]) -> Bool {
 }
 
 // True if some other row has the same rank.
-pub spec fn Ranks.is_tied(self, row: Row) -> Bool {
-  0 <= row < @size() and any other in 0..@size() { other != row and @at(other) == @at(row) }
+pub spec fn Ranks.is_tied(self, row: Row) -> Bool { @is_tied_among(row, @size()) }
+
+// The same, counting only the first `count` rows of the input.
+pub spec fn Ranks.is_tied_among(self, row: Row, count: Int) -> Bool {
+  0 <= row < count and any other in 0..count { other != row and @at(other) == @at(row) }
+}
+
+// Returns a row that this one ties with.
+pub spec fn Ranks.partner(self, row: Row) -> Row {
+  require @is_tied(row)
+  claim 0 <= result < @size() and result != row and @at(result) == @at(row)
+
+  range_list(0, @size()).first_where(other => other != row and @at(other) == @at(row)) else row
 }
 
 // The ranks before and after one more key.
@@ -66,6 +84,13 @@ pub spec fn Refinement.keeps_order(self) -> Bool {
     every b in 0..@coarse.size() {
       if @coarse.at(a) < @coarse.at(b) { @fine.at(a) < @fine.at(b) }
     }
+  }
+}
+
+pub proof fn has_each_row(rows: [Row], start: Int, end: Int) {
+  require is_permutation(rows, range_list(start, end))
+  claim every row in start..end { rows.has(row) } by {
+    prove range_list(start, end)[row - start] == row
   }
 }
 
