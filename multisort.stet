@@ -9,7 +9,8 @@ pub module
 import ./cache { Row }
 import ./column { Column, filled_column_breaks_ties }
 import ./criterion { Criterion, compare_by }
-import ./placement { Place, Placement }
+import ./merge { merge_rows }
+import ./placement { Placement }
 import ./ranks { Ranks, Refinement, neighbors_give_order, ranks_by, ties_are_neighbors }
 import ./rule { Rule }
 
@@ -242,8 +243,7 @@ pub fn Ordering.insert_all(edit self, take records: List<T>) -> ignorable List<I
   }
 
   places = placement.places(@rows, proof_only(ranks_by(chain, @records)))
-  spread(edit @rows, places, place => place.row)
-  spread(edit @is_tied, places, place => place.is_tied)
+  merge_rows(edit @rows, edit @is_tied, places, proof_only(ranks_by(chain, @records)))
 
   prove range_list(0, @records.size)
     == range_list(0, old_count) + range_list(old_count, @records.size)
@@ -251,32 +251,6 @@ pub fn Ordering.insert_all(edit self, take records: List<T>) -> ignorable List<I
   var positions = List.filled(places.size, 0)
   for earlier, place in places { positions[place.row - old_count] = place.gap + earlier }
   positions
-}
-
-// Inserts an item at each place. It works from the back, so that no old item moves twice.
-fn spread<Item: Plain>(edit items: List<Item>, places: [Place], item_for: fn(Place) -> Item) {
-  claim items.size == old items.size + places.size
-  claim is_permutation(items, old items + places.map(item_for))
-
-  var end = items.size
-  items.append(places.map(item_for))
-  for earlier, place in reverse places {
-    invariant 0 <= end <= old items.size and items.size == old items.size + places.size
-    invariant identical(items[..end], (old items)[..end])
-    invariant is_permutation(
-      items[end + earlier..],
-      (old items)[end..] + places.map(item_for)[earlier..],
-    )
-
-    spec done = items[end + earlier + 1..]
-    items.copy_items(place.gap, place.gap + earlier + 1, end - place.gap)
-    items[place.gap + earlier] = item_for(place)
-    prove identical(
-      items[place.gap + earlier..],
-      [item_for(place)] + (old items)[place.gap..end] + done,
-    )
-    end = place.gap
-  }
 }
 
 pub fn Ordering.size(self) -> Size { @records.size }

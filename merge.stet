@@ -1,0 +1,147 @@
+// Puts new rows into a sorted list, at the places that a Placement found for them.
+
+import ./cache { Row }
+import ./placement { Place, are_right }
+import ./ranks { Ranks, neighbors_give_order }
+
+pub fn merge_rows(
+  edit rows: List<Row>,
+  edit is_tied: List<Bool>,
+  places: [Place],
+  ranks: ProofOnly<Ranks>,
+) {
+  proved require ranks.orders(rows), ranks.marks_ties(rows, is_tied), are_right(places, rows, ranks)
+  proved require every row in rows { row < rows.size }
+  claim is_permutation(rows, old rows + places.map(place => place.row))
+  claim ranks.orders(rows) and ranks.marks_ties(rows, is_tied)
+  claim every earlier, place in places { rows.get(place.gap + earlier) == place.row }
+
+  proof right_gaps_rise(places, rows, ranks)
+  spread(edit rows, places, place => place.row)
+  spread(edit is_tied, places, place => place.is_tied)
+  prove every at in 0..rows.size {
+    if at == 0 { not is_tied[at] } else { ranks.is_in_place(rows, is_tied, at) }
+  } by {
+    merged_row_is_in_place(old rows, old is_tied, rows, is_tied, places, ranks, at)
+  }
+
+  proof neighbors_give_order(ranks, rows)
+}
+
+// Inserts an item at each place. It works from the back, so that no old item moves twice.
+fn spread<Item: Plain>(edit items: List<Item>, places: [Place], item_for: fn(Place) -> Item) {
+  proved require gaps_rise(places, items.size)
+  claim items.size == old items.size + places.size
+  claim is_permutation(items, old items + places.map(item_for))
+  claim every earlier, place in places {
+    identical(items.get(place.gap + earlier), some(item_for(place)))
+  }
+
+  claim are_moved(old items, items, places, 0)
+
+  var end = items.size
+  items.append(places.map(item_for))
+  for earlier, place in reverse places {
+    invariant 0 <= end <= old items.size and items.size == old items.size + places.size
+    invariant identical(items[..end], (old items)[..end])
+    invariant is_permutation(
+      items[end + earlier..],
+      (old items)[end..] + places.map(item_for)[earlier..],
+    )
+    invariant end == gap_at(places, earlier, old items.size)
+    invariant every later in earlier..places.size {
+      identical(items.get(places[later].gap + later), some(item_for(places[later])))
+    }
+
+    invariant are_moved(old items, items, places, earlier + 1)
+
+    spec done = items[end + earlier + 1..]
+    items.copy_items(place.gap, place.gap + earlier + 1, end - place.gap)
+    items[place.gap + earlier] = item_for(place)
+    prove identical(
+      items[place.gap + earlier..],
+      [item_for(place)] + (old items)[place.gap..end] + done,
+    )
+    end = place.gap
+  }
+}
+
+// The gap of the place at an index, as if there were one more place at each end of the list.
+spec fn gap_at(places: [Place], index: Int, size: Int) -> Int {
+  if index < 0 { 0 } else if index < places.size { places[index].gap } else { size }
+}
+
+spec fn gaps_rise(places: [Place], size: Int) -> Bool {
+  every later, place in places {
+    0 <= place.gap <= size and every earlier in 0..later { places[earlier].gap <= place.gap }
+  }
+}
+
+// True if each old item that has at least `least` places before it has moved down by that many.
+spec fn are_moved<Item: Exact>(before: [Item], after: [Item], places: [Place], least: Int) -> Bool {
+  every earlier in least..places.size + 1 {
+    every at in gap_at(places, earlier - 1, before.size)..gap_at(places, earlier, before.size) {
+      0 <= at < before.size
+        and 0 <= at + earlier < after.size
+        and identical(after[at + earlier], before[at])
+    }
+  }
+}
+
+// The number of new rows that end up before a position.
+spec fn count_before(places: [Place], position: Int) -> Int {
+  claim 0 <= result <= places.size
+  claim result == 0 or places[result - 1].gap + result - 1 < position
+  claim result == places.size or position <= places[result].gap + result
+
+  last = places.last() else return 0
+  if last.gap + places.size - 1 < position {
+    places.size
+  } else {
+    count_before(places[..places.size - 1], position)
+  }
+}
+
+proof fn right_gaps_rise(places: [Place], sorted: [Row], ranks: Ranks) {
+  require are_right(places, sorted, ranks)
+  claim gaps_rise(places, sorted.size)
+
+  prove every at in 1..places.size { places[at - 1].gap <= places[at].gap } by {
+    prove if sorted.get(places[at].gap) is some(next) { ranks.at(next) > ranks.at(places[at].row) }
+  }
+
+  prove every later in 0..places.size {
+    every earlier in 0..later { places[earlier].gap <= places[later].gap }
+  }
+}
+
+// A row and the one before it may each be old or new, which makes four cases.
+proof fn merged_row_is_in_place(
+  sorted: [Row],
+  was_tied: [Bool],
+  rows: [Row],
+  is_tied: [Bool],
+  places: [Place],
+  ranks: Ranks,
+  at: Int,
+) {
+  require ranks.orders(sorted), ranks.marks_ties(sorted, was_tied), are_right(places, sorted, ranks)
+  require every row in sorted { row < sorted.size }
+  require 0 <= at < rows.size, rows.size == sorted.size + places.size, is_tied.size == rows.size
+  require are_moved(sorted, rows, places, 0), are_moved(was_tied, is_tied, places, 0)
+  require every earlier, place in places {
+    rows.get(place.gap + earlier) == place.row and is_tied.get(place.gap + earlier) == place.is_tied
+  }
+
+  claim if at == 0 { not is_tied[at] } else { ranks.is_in_place(rows, is_tied, at) }
+
+  earlier = count_before(places, at)
+  gap = at - earlier
+  is_new = earlier < places.size and places[earlier].gap == gap
+  follows_new = earlier > 0 and places[earlier - 1].gap == gap
+  prove gap_at(places, earlier - 1, sorted.size) <= gap <= gap_at(places, earlier, sorted.size)
+  prove rows[at] == if is_new { places[earlier].row } else { sorted[gap] }
+  prove is_tied[at] == if is_new { places[earlier].is_tied } else { was_tied[gap] }
+  prove at == 0
+    or rows[at - 1] == if follows_new { places[earlier - 1].row } else { sorted[gap - 1] }
+}
