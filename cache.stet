@@ -52,7 +52,7 @@ pub fn Cache.fill<K: Ordered + Copy + Owned>(edit self, rows: [Row], key: fn(Row
 
   claim every row: Row {
     if row >= 0 and @has(row) and not (old self).has(row) {
-      answer(key, row) is some(given) and @holds(row, given.value)
+      answer(key, row) returns _ and answer(key, row) is some(given) and @holds(row, given.value)
     }
   }
 

@@ -12,8 +12,7 @@ import ./rule { Comparison, Rule, answer }
 
 pub type Column<T> {
   comparer: fn(Row, Row) -> Comparison,
-  // This never returns none. Its result is optional so that a claim can call it (see `answer`).
-  filler: fn([T], [Row]) -> Column<T>?,
+  filler: Filler<T>,
   pub readonly criterion: Criterion<T>,
   pub readonly sources: ProofOnly<Sources<T>>,
 }
@@ -21,18 +20,24 @@ pub type Column<T> {
   claim every a: Row {
     every b: Row {
       if @sources.get(a) is some(x) and @sources.get(b) is some(y) {
-        ask(@comparer, a, b) == @criterion.compare(x, y)
+        ask(@comparer, a, b) returns _ and ask(@comparer, a, b) == @criterion.compare(x, y)
       }
     }
   }
   claim every records: List<T> {
     every rows: List<Row> {
-      if @filler(records, rows) is some(next) {
+      if @filler.fill(records, rows) returns some(next) {
         identical(next.criterion, @criterion)
           and identical(next.sources, with_rows(@sources, records, rows))
       }
     }
   }
+
+// Column's claim can only be proved of a method with an optional result (see `answer`), and not of
+// the stored function itself. It never really returns none.
+type Filler<T> { function: fn([T], [Row]) -> Column<T>? }
+
+fn Filler.fill(self, records: [T], rows: [Row]) -> Column<T>? { @function(records, rows) }
 
 // The rows that have been filled, each with the record that its value came from.
 pub type Sources<T> = SpecMap<Row, T>
@@ -49,7 +54,9 @@ type Typed<T, K: Ordered + Copy + Owned> {
   claim every row: Row { @sources.has(row) == (row >= 0 and @cache.has(row)) }
   claim every row: Row {
     if @sources.get(row) is some(record) {
-      answer(@key.value, record) is some(given) and @cache.holds(row, given.value)
+      answer(@key.value, record) returns _
+        and answer(@key.value, record) is some(given)
+        and @cache.holds(row, given.value)
     }
   }
 
@@ -71,7 +78,7 @@ pub fn Column.new<T, K: Ordered + Copy + Owned>(take key: fn(T) -> K?, rule: Rul
 pub fn Column.fill(edit self, records: [T], rows: [Row]) {
   claim identical(@criterion, old @criterion) and adds_rows(@sources, old @sources, records, rows)
 
-  self = @filler(records, rows) else panic("a filler always returns a column")
+  self = @filler.fill(records, rows) else panic("a filler always returns a column")
 }
 
 // Says where row a goes in relation to row b. Both have to have been filled.
@@ -83,7 +90,13 @@ pub fn Column.compare(self, a: Row, b: Row) -> Comparison {
 
 // Sorts the rows in `start..end`, which the earlier keys left tied. Those that still tie stay in
 // input order.
-pub fn Column.sort_part(self, edit rows: [Row], start: Int, end: Int, step: ProofOnly<Refinement>) {
+internal fn Column.sort_part(
+  self,
+  edit rows: [Row],
+  start: Int,
+  end: Int,
+  step: ProofOnly<Refinement<T>>,
+) {
   proved require @breaks_ties(step),
     step.coarse.has_rows(rows),
     step.coarse.orders_part(rows, start, end)
@@ -99,7 +112,7 @@ pub fn Column.sort_part(self, edit rows: [Row], start: Int, end: Int, step: Proo
   @sort(edit rows[start..end], step)
 }
 
-fn Column.sort(self, edit rows: [Row], step: ProofOnly<Refinement>) {
+fn Column.sort(self, edit rows: [Row], step: ProofOnly<Refinement<T>>) {
   proved require @breaks_ties(step), step.coarse.has_rows(rows), step.coarse.orders(rows)
   proved require every row in rows { step.coarse.at(row) == step.coarse.at(rows[0]) }
   claim is_permutation(rows, old rows) and step.fine.orders(rows)
@@ -113,17 +126,27 @@ fn Column.sort(self, edit rows: [Row], step: ProofOnly<Refinement>) {
   }
 
   rows.sort_with((a, b) => @compare(a, b) == :before)
+
+  // std's sort is stable, and the rows were in input order.
+  prove every later in 0..rows.size {
+    every earlier in 0..later {
+      if step.fine.at(rows[earlier]) == step.fine.at(rows[later]) { rows[earlier] < rows[later] }
+    }
+  } by {
+    tied_items_kept_order(rows, old rows, earlier, later, (a, b) => @compare(a, b) == :before)
+    prove appears_before(old rows, rows[earlier], rows[later])
+  }
 }
 
 // True if it has values from these records for the rows that the ranks leave tied, and no others.
-pub spec fn Column.is_filled_for(self, records: [T], ranks: Ranks) -> Bool {
+pub spec fn Column.is_filled_for(self, records: [T], ranks: Ranks<T>) -> Bool {
   every row: Row {
     identical(@sources.get(row), if ranks.is_tied(row) { records.get(row) } else { none })
   }
 }
 
 // True if it can compare any two rows that the coarse ranks tie, and does so as the fine ones do.
-pub spec fn Column.breaks_ties(self, step: Refinement) -> Bool {
+pub spec fn Column.breaks_ties(self, step: Refinement<T>) -> Bool {
   step.keeps_order() and every a in 0..step.coarse.size() {
     every b in 0..step.coarse.size() {
       if a != b and step.coarse.at(a) == step.coarse.at(b) {
@@ -156,7 +179,7 @@ fn hide<T, K: Ordered + Copy + Owned>(take typed: Typed<T, K>) -> Column<T> {
   state = Frozen.of(typed)
   Column {
     comparer: compare_rows(_, _, state),
-    filler: filled(_, _, state),
+    filler: Filler { function: filled(_, _, state) },
     criterion: state.criterion,
     sources: state.sources,
   }

@@ -29,12 +29,16 @@ pub fn Criterion.new<T, K: Ordered + Copy + Owned>(
 // Says where record a goes in relation to record b. A key may panic on records that it's never
 // asked about. Those count as going last, so that any two records can be compared.
 pub spec fn Criterion.compare(self, a: T, b: T) -> Comparison {
-  match (@judge.ask(a, a), @judge.ask(b, b)) {
+  match (@judge.verdict(a, a), @judge.verdict(b, b)) {
     (none, none) => :tied
     (none, some(_)) => :after
     (some(_), none) => :before
-    (some(_), some(_)) => @judge.ask(a, b) else :tied
+    (some(_), some(_)) => @judge.verdict(a, b) else :tied
   }
+}
+
+spec fn Judge.verdict(self, a: T, b: T) -> Comparison? {
+  if @ask(a, b) returns _ { @ask(a, b) } else { none }
 }
 
 // True if it compares records by applying this rule to this key's values.
@@ -45,7 +49,7 @@ pub spec fn Criterion.is_for<T, K: Ordered + Copy + Owned>(
 ) -> Bool {
   every a: T {
     every b: T {
-      if answer(key, a) is some(x) and answer(key, b) is some(y) {
+      if answer(key, a) returns some(x) and answer(key, b) returns some(y) {
         @compare(a, b) == rule.compare(x.value, y.value)
       }
     }
@@ -71,4 +75,14 @@ pub spec fn compare_by<T>(chain: [Criterion<T>], a: T, b: T) -> Comparison {
   last = chain.last() else return :tied
   earlier = compare_by(chain[..chain.size - 1], a, b)
   if earlier == :tied { last.compare(a, b) } else { earlier }
+}
+
+pub proof fn later_keys_never_overrule<T>(chain: [Criterion<T>], count: Int, a: T, b: T) {
+  require 0 <= count <= chain.size
+  claim compare_by(chain[..count], a, b) == :tied
+    or compare_by(chain, a, b) == compare_by(chain[..count], a, b)
+
+  if count < chain.size {
+    later_keys_never_overrule(chain[..chain.size - 1], count, a, b)
+  }
 }

@@ -2,13 +2,13 @@
 
 import ./cache { Row }
 import ./placement { Place, are_right }
-import ./ranks { Ranks, neighbors_give_order }
+import ./ranks { Ranks, has_each_row, neighbors_give_order }
 
-pub fn merge_rows(
+internal fn merge_rows<T>(
   edit rows: List<Row>,
   edit is_tied: List<Bool>,
   places: [Place],
-  ranks: ProofOnly<Ranks>,
+  ranks: ProofOnly<Ranks<T>>,
 ) {
   proved require ranks.orders(rows), ranks.marks_ties(rows, is_tied), are_right(places, rows, ranks)
   proved require every row in rows { row < rows.size }
@@ -26,6 +26,34 @@ pub fn merge_rows(
   }
 
   proof neighbors_give_order(ranks, rows)
+}
+
+// Returns the position that each new row ends up at, in input order.
+internal fn positions_of(places: [Place], old_count: Size) -> List<Int> {
+  proved require is_permutation(
+    places.map(place => place.row),
+    range_list(old_count, old_count + places.size),
+  )
+  claim result.size == places.size
+  claim every index, position in result {
+    any earlier, place in places {
+      place.row == old_count + index and place.gap + earlier == position
+    }
+  }
+
+  proof has_each_row(places.map(place => place.row), old_count, old_count + places.size)
+  var positions = List.filled(places.size, 0)
+  for earlier, place in places {
+    invariant positions.size == places.size
+    invariant every done in 0..earlier {
+      positions.get(places[done].row - old_count) is some(position)
+        and position == places[done].gap + done
+    }
+
+    positions[place.row - old_count] = place.gap + earlier
+  }
+
+  positions
 }
 
 // Inserts an item at each place. It works from the back, so that no old item moves twice.
@@ -102,7 +130,7 @@ spec fn count_before(places: [Place], position: Int) -> Int {
   }
 }
 
-proof fn right_gaps_rise(places: [Place], sorted: [Row], ranks: Ranks) {
+proof fn right_gaps_rise<T>(places: [Place], sorted: [Row], ranks: Ranks<T>) {
   require are_right(places, sorted, ranks)
   claim gaps_rise(places, sorted.size)
 
@@ -116,13 +144,13 @@ proof fn right_gaps_rise(places: [Place], sorted: [Row], ranks: Ranks) {
 }
 
 // A row and the one before it may each be old or new, which makes four cases.
-proof fn merged_row_is_in_place(
+proof fn merged_row_is_in_place<T>(
   sorted: [Row],
   was_tied: [Bool],
   rows: [Row],
   is_tied: [Bool],
   places: [Place],
-  ranks: Ranks,
+  ranks: Ranks<T>,
   at: Int,
 ) {
   require ranks.orders(sorted), ranks.marks_ties(sorted, was_tied), are_right(places, sorted, ranks)

@@ -9,9 +9,12 @@ pub module
 import ./cache { Row }
 import ./column { Column, filled_column_breaks_ties }
 import ./criterion { Criterion, compare_by }
-import ./merge { merge_rows }
+import ./merge { merge_rows, positions_of }
 import ./placement { Placement }
-import ./ranks { Ranks, Refinement, neighbors_give_order, ranks_by, ties_are_neighbors }
+import ./ranks {
+  Ranks, Refinement, first_keys_keep_order, more_records_keep_ranks, neighbors_give_order, ranks_by,
+  ties_are_neighbors,
+}
 import ./rule { Rule }
 
 pub type Direction = rule.Direction
@@ -46,6 +49,8 @@ pub type Ordering<T> {
 type NamedKey<T> { name: Text, column: Column<T> }
 
 spec fn chain_of<T>(keys: [NamedKey<T>]) -> [Criterion<T>] { keys.map(key => key.column.criterion) }
+
+spec fn names_of<T>(keys: [NamedKey<T>]) -> [Text] { keys.map(key => key.name) }
 
 // With no keys yet, the records are all tied, and so are in input order.
 pub fn Ordering.new(take records: List<T>) -> Ordering<T> {
@@ -179,7 +184,7 @@ fn split<T>(
   edit is_tied: [Bool],
   tie: Tie,
   column: Column<T>,
-  step: ProofOnly<Refinement>,
+  step: ProofOnly<Refinement<T>>,
 ) {
   proved require is_tied.size == rows.size and column.breaks_ties(step)
   proved require step.coarse.has_rows(rows), step.coarse.orders_part(rows, tie.start, tie.end)
@@ -222,35 +227,53 @@ pub fn Ordering.insert(edit self, take record: T) -> ignorable Int { @insert_all
 // it.
 pub fn Ordering.insert_all(edit self, take records: List<T>) -> ignorable List<Int> {
   claim identical(@records, old @records + old records)
+  claim identical(chain_of(@keys), chain_of(old @keys)) and names_of(@keys) == names_of(old @keys)
+  claim result.size == old records.size
+  claim every index, position in result {
+    @rows.get(position) is some(row) and row == old @records.size + index
+  }
 
+  if records.is_empty() { return [] }
+  spec chain = chain_of(@keys)
   old_count = @records.size
   var placement = Placement(old_count, records.size)
   @records.append(records)
-  spec chain = chain_of(@keys)
-  for index, edit key in @keys {
-    invariant is_permutation(placement.arrivals, range_list(old_count, @records.size))
-
-    key.column.fill(
-      @records,
-      placement.rows_to_fill(@rows, proof_only(ranks_by(chain[..index], @records))),
-    )
-    spec step = Refinement {
-      coarse: ranks_by(chain[..index], @records),
-      fine: ranks_by(chain[..index + 1], @records),
-    }
-
-    placement.refine(@rows, key.column, proof_only(step))
+  prove every row in 0..@records.size {
+    ranks_by(chain[..0], @records).at(row) == ranks_by(chain[..0], @records).at(0)
   }
 
-  places = placement.places(@rows, proof_only(ranks_by(chain, @records)))
-  merge_rows(edit @rows, edit @is_tied, places, proof_only(ranks_by(chain, @records)))
+  for done, edit key in @keys {
+    invariant is_permutation(placement.arrivals, range_list(old_count, @records.size))
+    invariant placement.is_right(@rows, ranks_by(chain[..done], @records))
+    invariant @keys.size == chain.size
+    invariant every index in done..@keys.size { identical(@keys[index], (old @keys)[index]) }
+    invariant every index in 0..done {
+      @keys[index].name == (old @keys)[index].name
+        and identical(@keys[index].column.criterion, chain[index])
+        and @keys[index].column.is_filled_for(@records, ranks_by(chain[..index], @records))
+    }
+
+    prove identical(chain[..done] + [key.column.criterion], chain[..done + 1])
+    proof first_keys_keep_order(chain, done + 1, old @records, @records, @rows)
+    placement.apply(
+      edit key.column,
+      @records,
+      @rows,
+      proof_only(chain[..done]),
+      proof_only(old @records),
+    )
+  }
+
+  prove identical(chain_of(@keys), chain)
+  spec ranks = ranks_by(chain, @records)
+  proof more_records_keep_ranks(chain, old @records, @records)
+  places = placement.places<T>(@rows, proof_only(ranks))
+  merge_rows<T>(edit @rows, edit @is_tied, places, proof_only(ranks))
 
   prove range_list(0, @records.size)
     == range_list(0, old_count) + range_list(old_count, @records.size)
 
-  var positions = List.filled(places.size, 0)
-  for earlier, place in places { positions[place.row - old_count] = place.gap + earlier }
-  positions
+  positions_of(places, old_count)
 }
 
 pub fn Ordering.size(self) -> Size { @records.size }

@@ -1,8 +1,11 @@
 // Finds where new rows go among rows that are already sorted, one key at a time.
 
 import ./cache { Row }
-import ./column { Column }
-import ./ranks { Ranks, Refinement, has_each_row, neighbors_give_order }
+import ./column { Column, filled_column_breaks_ties }
+import ./criterion { Criterion }
+import ./ranks {
+  Ranks, Refinement, extends, has_each_row, more_records_keep_ranks, neighbors_give_order, ranks_by,
+}
 
 type Span { start: Int, end: Int }
 
@@ -10,7 +13,7 @@ fn Span.size(self) -> Int { @end - @start }
 
 // True if the rows before the span have lower ranks, those in it have this one, and the rest have
 // higher ones.
-spec fn Span.is_run(self, rows: [Row], ranks: Ranks, rank: Int) -> Bool {
+spec fn Span.is_run<T>(self, rows: [Row], ranks: Ranks<T>, rank: Int) -> Bool {
   0 <= @start <= @end <= rows.size and every at, row in rows {
     (at < @start) == (ranks.at(row) < rank) and (at < @end) == (ranks.at(row) <= rank)
   }
@@ -22,7 +25,7 @@ type Group { arrivals: Span, among: Span }
 
 fn Group.is_tie(self) -> Bool { @arrivals.size() + @among.size() > 1 }
 
-spec fn Group.is_right(self, arrivals: [Row], sorted: [Row], ranks: Ranks) -> Bool {
+spec fn Group.is_right<T>(self, arrivals: [Row], sorted: [Row], ranks: Ranks<T>) -> Bool {
   first = arrivals.get(@arrivals.start) else return false
   rank = ranks.at(first)
   @arrivals.start < @arrivals.end
@@ -45,7 +48,7 @@ spec fn start_of(groups: [Group], at: Int) -> Int {
 pub data Place { row: Row, gap: Int, is_tied: Bool }
 
 // True if the places are in order, and each is where the ranks put its row.
-pub spec fn are_right(places: [Place], sorted: [Row], ranks: Ranks) -> Bool {
+pub spec fn are_right<T>(places: [Place], sorted: [Row], ranks: Ranks<T>) -> Bool {
   every earlier, place in places {
     rank = ranks.at(place.row)
     0 <= place.gap <= sorted.size <= place.row
@@ -61,11 +64,11 @@ pub spec fn are_right(places: [Place], sorted: [Row], ranks: Ranks) -> Bool {
 pub type Placement { pub readonly arrivals: List<Row>, groups: List<Group> }
 
 // True if that's so, where the ranks are those of the keys so far.
-pub spec fn Placement.is_right(self, sorted: [Row], ranks: Ranks) -> Bool {
+pub spec fn Placement.is_right<T>(self, sorted: [Row], ranks: Ranks<T>) -> Bool {
   ranks.orders(@arrivals) and @has_right_groups(sorted, ranks, @arrivals.size)
 }
 
-spec fn Placement.has_right_groups(self, sorted: [Row], ranks: Ranks, count: Int) -> Bool {
+spec fn Placement.has_right_groups<T>(self, sorted: [Row], ranks: Ranks<T>, count: Int) -> Bool {
   (every row in sorted { 0 <= row < sorted.size })
     and (every row in @arrivals { sorted.size <= row < ranks.size() })
     and cover(@groups, count)
@@ -82,9 +85,35 @@ pub fn Placement.new(old_count: Size, new_count: Size) -> Placement {
   Placement { arrivals: List.filled_by(new_count, at => old_count + at), groups: [everything] }
 }
 
+// Fills the next key's column for the rows that now need it, and splits each tie by that key.
+// `earlier` is the keys before it, and `old_records` are those that it had been filled for.
+internal fn Placement.apply<T>(
+  edit self,
+  edit column: Column<T>,
+  records: [T],
+  sorted: [Row],
+  earlier: ProofOnly<List<Criterion<T>>>,
+  old_records: ProofOnly<List<T>>,
+) {
+  spec coarse = ranks_by(earlier, records)
+  spec fine = ranks_by(earlier + [(old column).criterion], records)
+  proved require earlier.size <= Size.max_items()
+  proved require sorted.size == old_records.size and extends(records, old_records)
+  proved require @is_right(sorted, coarse), @has_every_row(sorted, records.size), fine.rise(sorted)
+  proved require column.is_filled_for(old_records, ranks_by(earlier, old_records))
+  claim is_permutation(@arrivals, old @arrivals) and @is_right(sorted, fine)
+  claim identical(column.criterion, (old column).criterion)
+    and column.is_filled_for(records, coarse)
+
+  proof more_records_keep_ranks(earlier, old_records, records)
+  column.fill(records, @rows_to_fill<T>(sorted, proof_only(coarse)))
+  proof filled_column_breaks_ties(column, earlier, records)
+  @refine(sorted, column, proof_only(Refinement { coarse, fine }))
+}
+
 // Returns the rows that the next key has to be filled for. Old rows that tied with each other had
 // it computed then, but one that stood alone may need it now that a new row has joined it.
-pub fn Placement.rows_to_fill(self, sorted: [Row], ranks: ProofOnly<Ranks>) -> List<Row> {
+fn Placement.rows_to_fill<T>(self, sorted: [Row], ranks: ProofOnly<Ranks<T>>) -> List<Row> {
   proved require @is_right(sorted, ranks), @has_every_row(sorted, ranks.size())
   claim every row in result { ranks.is_tied(row) }
   claim every row in 0..ranks.size() {
@@ -128,7 +157,7 @@ spec fn Group.needs(self, row: Row, arrivals: [Row], sorted: [Row]) -> Bool {
       or any at in @arrivals.start..@arrivals.end { arrivals.get(at) == row })
 }
 
-proof fn needed_rows_are_tied(group: Group, arrivals: [Row], sorted: [Row], ranks: Ranks) {
+proof fn needed_rows_are_tied<T>(group: Group, arrivals: [Row], sorted: [Row], ranks: Ranks<T>) {
   require group.is_right(arrivals, sorted, ranks), group.is_tie(), ranks.orders(arrivals)
   require every row in sorted { 0 <= row < sorted.size }
   require every row in arrivals { sorted.size <= row < ranks.size() }
@@ -145,7 +174,12 @@ proof fn needed_rows_are_tied(group: Group, arrivals: [Row], sorted: [Row], rank
   prove other != first and ranks.at(other) == ranks.at(first)
 }
 
-proof fn newly_tied_row_is_needed(placement: Placement, sorted: [Row], ranks: Ranks, row: Row) {
+proof fn newly_tied_row_is_needed<T>(
+  placement: Placement,
+  sorted: [Row],
+  ranks: Ranks<T>,
+  row: Row,
+) {
   require placement.is_right(sorted, ranks), placement.has_every_row(sorted, ranks.size())
   require ranks.is_tied(row), not ranks.is_tied_among(row, sorted.size)
   claim any group in placement.groups { group.needs(row, placement.arrivals, sorted) }
@@ -175,11 +209,11 @@ spec fn group_with(groups: [Group], arrival: Int) -> Group {
 }
 
 // Splits each tie by the next key.
-pub fn Placement.refine<T>(
+fn Placement.refine<T>(
   edit self,
   sorted: [Row],
   column: Column<T>,
-  step: ProofOnly<Refinement>,
+  step: ProofOnly<Refinement<T>>,
 ) {
   proved require @is_right(sorted, step.coarse), column.breaks_ties(step), step.fine.rise(sorted)
   claim is_permutation(@arrivals, old @arrivals)
@@ -205,7 +239,7 @@ fn Placement.sort_groups<T>(
   edit self,
   _sorted: [Row],
   column: Column<T>,
-  step: ProofOnly<Refinement>,
+  step: ProofOnly<Refinement<T>>,
 ) {
   proved require @is_right(_sorted, step.coarse), column.breaks_ties(step)
   claim is_permutation(@arrivals, old @arrivals) and step.fine.orders(@arrivals)
@@ -239,7 +273,7 @@ fn Placement.split<T>(
   group: Group,
   sorted: [Row],
   column: Column<T>,
-  step: ProofOnly<Refinement>,
+  step: ProofOnly<Refinement<T>>,
 ) {
   proved require column.breaks_ties(step), step.fine.rise(sorted), step.fine.orders(@arrivals)
   proved require group.is_right(@arrivals, sorted, step.coarse)
@@ -276,7 +310,7 @@ fn find_tied<T>(
   span: Span,
   row: Row,
   column: Column<T>,
-  step: ProofOnly<Refinement>,
+  step: ProofOnly<Refinement<T>>,
 ) -> Span {
   proved require column.breaks_ties(step), step.fine.rise(sorted)
   proved require 0 <= row < step.coarse.size() and every other in sorted { 0 <= other < row }
@@ -298,7 +332,7 @@ fn find_tied<T>(
 }
 
 // Returns the new rows' places in sorted order. Each goes after the old rows that it ties with.
-pub fn Placement.places(self, _sorted: [Row], ranks: ProofOnly<Ranks>) -> List<Place> {
+internal fn Placement.places<T>(self, _sorted: [Row], ranks: ProofOnly<Ranks<T>>) -> List<Place> {
   proved require @is_right(_sorted, ranks)
   claim result.map(place => place.row) == @arrivals
   claim are_right(result, _sorted, ranks)

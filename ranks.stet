@@ -2,18 +2,19 @@
 // numbers. Nothing here runs.
 
 import ./cache { Row }
-import ./criterion { Criterion, compare_by }
+import ./criterion { Criterion, compare_by, later_keys_never_overrule }
 import ./rule { Comparison }
 
 // A rank for each row. A lower one goes first, and equal ones tie.
-pub spec type Ranks { values: List<Int> }
+pub spec type Ranks<T> { chain: List<Criterion<T>>, records: List<T> }
 
-pub spec fn Ranks.size(self) -> Int { @values.size }
+pub spec fn Ranks.size(self) -> Int { @records.size }
 
 pub spec fn Ranks.at(self, row: Row) -> Int {
   opaque
 
-  @values.get(row) else 0
+  record = @records.get(row) else return 0
+  rank(@chain, @records, record)
 }
 
 pub spec fn Ranks.compare(self, a: Row, b: Row) -> Comparison {
@@ -76,7 +77,7 @@ pub spec fn Ranks.partner(self, row: Row) -> Row {
 }
 
 // The ranks before and after one more key.
-pub spec data Refinement { coarse: Ranks, fine: Ranks }
+pub spec data Refinement<T> { coarse: Ranks<T>, fine: Ranks<T> }
 
 // True if the key overrules none of the earlier ones.
 pub spec fn Refinement.keeps_order(self) -> Bool {
@@ -94,14 +95,14 @@ pub proof fn has_each_row(rows: [Row], start: Int, end: Int) {
   }
 }
 
-pub proof fn neighbors_give_order(ranks: Ranks, rows: [Row]) {
+pub proof fn neighbors_give_order<T>(ranks: Ranks<T>, rows: [Row]) {
   require every at in 1..rows.size { ranks.precedes(rows[at - 1], rows[at]) }
   claim ranks.orders(rows)
 
   prove every end in 0..rows.size + 1 { ranks.orders_part(rows, 0, end) }
 }
 
-pub proof fn ties_are_neighbors(ranks: Ranks, rows: [Row], is_tied: [Bool], at: Int) {
+pub proof fn ties_are_neighbors<T>(ranks: Ranks<T>, rows: [Row], is_tied: [Bool], at: Int) {
   require is_permutation(rows, range_list(0, ranks.size())), 0 <= at < rows.size
   require ranks.orders(rows), ranks.marks_ties(rows, is_tied)
   claim ranks.is_tied(rows[at]) == (is_tied[at] or (at + 1 < rows.size and is_tied[at + 1]))
@@ -111,7 +112,7 @@ pub proof fn ties_are_neighbors(ranks: Ranks, rows: [Row], is_tied: [Bool], at: 
 }
 
 // A record's rank is the number of records that the chain puts before it.
-pub spec fn ranks_by<T>(chain: [Criterion<T>], records: [T]) -> Ranks {
+pub spec fn ranks_by<T>(chain: [Criterion<T>], records: [T]) -> Ranks<T> {
   opaque
 
   claim result.size() == records.size
@@ -132,7 +133,52 @@ pub spec fn ranks_by<T>(chain: [Criterion<T>], records: [T]) -> Ranks {
     ranks_follow_chain(chain, records, a, b)
   }
 
-  Ranks { values: records.map(record => rank(chain, records, record)) }
+  ranks = Ranks { chain, records }
+  prove every row, record in records { ranks.at(row) == rank(chain, records, record) } by {
+    unfold ranks.at(row)
+  }
+
+  ranks
+}
+
+pub spec fn extends<T: Exact>(records: [T], first: [T]) -> Bool {
+  first.size <= records.size and every row, record in first { identical(records[row], record) }
+}
+
+// New records change the old ones' ranks, but not how those compare.
+pub proof fn more_records_keep_ranks<T>(chain: [Criterion<T>], first: [T], records: [T]) {
+  spec before = ranks_by(chain, first)
+  spec after = ranks_by(chain, records)
+
+  require extends(records, first)
+
+  claim every a in 0..first.size {
+    every b in 0..first.size { after.compare(a, b) == before.compare(a, b) }
+  }
+
+  claim every row: Row { before.is_tied(row) == after.is_tied_among(row, first.size) }
+}
+
+// Rows that are sorted by a chain are sorted by its first `count` keys, whatever records are added.
+pub proof fn first_keys_keep_order<T>(
+  chain: [Criterion<T>],
+  count: Int,
+  first: [T],
+  records: [T],
+  rows: [Row],
+) {
+  require 0 <= count <= chain.size, extends(records, first)
+  require ranks_by(chain, first).has_rows(rows), ranks_by(chain, first).orders(rows)
+  claim ranks_by(chain[..count], records).rise(rows)
+
+  prove every later in 0..rows.size {
+    every earlier in 0..later {
+      ranks_by(chain[..count], records).compare(rows[earlier], rows[later]) != :after
+    }
+  } by {
+    prove ranks_by(chain, first).compare(rows[earlier], rows[later]) != :after
+    later_keys_never_overrule(chain, count, first[rows[earlier]], first[rows[later]])
+  }
 }
 
 spec fn rank<T>(chain: [Criterion<T>], records: [T], record: T) -> Int {
