@@ -1,35 +1,30 @@
 import multisort { DecidingKey, Ordering }
 import random
-import ./model { Call, Choice, Field, Level, Record }
+import ./model { Choice, Level, Record }
 
 data Numbered { index: Int, record: Record }
 
-// Each key reads its record through this, so that its calls can be counted.
-fn needed(field: Field, item: Numbered, is_needed: [Bool]) -> Record {
+// A key can't count its calls, but it can panic at a record that it shouldn't have been asked
+// about.
+fn needed(item: Numbered, is_needed: [Bool]) -> Record {
   if not is_needed[item.index] { panic("a key was computed for a record that wasn't tied") }
-  note(Call { field, index: item.index })
   item.record
 }
 
-// A key has no effects that a test could see, but a tested claim sees every call of a function. So
-// these two do nothing, and the claim on `run_and_compare` checks one against the other.
-fn note(_call: Call) {}
-fn expect_calls_so_far(_counts: Map<Call, Int>) {}
-
 fn number(item: Numbered, is_needed: [Bool]) -> Int? {
-  [Int.min_value(), 0, Int.max_value()][try needed(:number, item, is_needed).number]
+  [Int.min_value(), 0, Int.max_value()][try needed(item, is_needed).number]
 }
 
 fn word(item: Numbered, is_needed: [Bool]) -> Text? {
-  ["", "a", "ab"][try needed(:word, item, is_needed).word]
+  ["", "a", "ab"][try needed(item, is_needed).word]
 }
 
 fn reading(item: Numbered, is_needed: [Bool]) -> F64 {
-  level = needed(:reading, item, is_needed).reading else return 0.0 / 0.0
+  level = needed(item, is_needed).reading else return 0.0 / 0.0
   [-F64.infinity(), if item.index % 2 == 0 { 0.0 } else { -0.0 }, 0.5][level]
 }
 
-fn flag(item: Numbered, is_needed: [Bool]) -> Bool { needed(:flag, item, is_needed).flag }
+fn flag(item: Numbered, is_needed: [Bool]) -> Bool { needed(item, is_needed).flag }
 
 fn apply(edit ordering: Ordering<Numbered>, choice: Choice, is_needed: [Bool]) {
   Choice { field, direction, missing } = choice
@@ -92,12 +87,8 @@ fn records_in(step: Step) -> List<Record> {
 }
 
 fn run_and_compare(first: [Record], steps: [Step]) {
-  tested claim before expect_calls_so_far(counts) {
-    note.calls.size == counts.values().sum()
-      and every call, count in counts { note(call).calls.size == count }
-  }
-
   // Adding records never undoes a tie, so a key is needed only where it's needed in the end.
+  // key_calls.tests checks when each call is made, and that none is repeated.
   eventual = first.list() + steps.flat_map(records_in)
   var ordering = Ordering(numbered(first, 0)), records = first.list(), choices = List<Choice>()
   for step in steps {
@@ -116,9 +107,6 @@ fn run_and_compare(first: [Record], steps: [Step]) {
     expect_same(ordering, records, choices)
     expect positions.map(position => ordering.input_index(position))
       == arrivals.map(item => item.index)
-
-    // Each value is computed once, by the step that first needs it.
-    expect_calls_so_far(model.calls(records, choices))
   }
 }
 

@@ -10,16 +10,18 @@ pub data Record { number: Level?, word: Level?, reading: Level?, flag: Bool }
 pub type Field = number | word | reading | flag
 pub data Choice { field: Field, direction: Direction, missing: Missing }
 
-// Gives a number that's smaller for a record that comes earlier by this key.
-fn rank(record: Record, choice: Choice) -> Int {
-  level: Level? = match choice.field {
+pub fn level(record: Record, field: Field) -> Level? {
+  match field {
     :number => record.number
     :word => record.word
     :reading => record.reading
     :flag => if record.flag { 1 } else { 0 }
   }
+}
 
-  value = level else return if choice.missing == :first { -100 } else { 100 }
+// Gives a number that's smaller for a record that comes earlier by this key.
+fn rank(record: Record, choice: Choice) -> Int {
+  value = level(record, choice.field) else return if choice.missing == :first { -100 } else { 100 }
   if choice.direction == :ascending { Int(value) } else { -Int(value) }
 }
 
