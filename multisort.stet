@@ -8,14 +8,14 @@ pub module
 
 import ./cache { Row }
 import ./column { Column, filled_column_breaks_ties }
-import ./criterion { Criterion, compare_by }
+import ./criterion { Criterion, compare_by, later_keys_never_overrule }
 import ./merge { merge_rows, positions_of }
 import ./placement { Placement }
 import ./ranks {
   Ranks, Refinement, first_keys_keep_order, more_records_keep_ranks, neighbors_give_order, ranks_by,
   ties_are_neighbors,
 }
-import ./rule { Rule }
+import ./rule { Comparison, Rule }
 
 pub type Direction = rule.Direction
 pub type Missing = rule.Missing
@@ -52,9 +52,22 @@ spec fn chain_of<T>(keys: [NamedKey<T>]) -> [Criterion<T>] { keys.map(key => key
 
 spec fn names_of<T>(keys: [NamedKey<T>]) -> [Text] { keys.map(key => key.name) }
 
+// True if `after` is `before` and then one more key, which has this name.
+spec fn adds_key<T>(after: [NamedKey<T>], before: [NamedKey<T>], name: Text) -> Bool {
+  added = after.last() else return false
+  identical(after[..after.size - 1], before) and added.name == name
+}
+
+// Says what the first `count` keys make of the records at two positions, if they're called afresh.
+spec fn Ordering.compare(self, a: Int, b: Int, count: Int) -> Comparison {
+  require 0 <= a < @size(), 0 <= b < @size(), 0 <= count <= @keys.size
+
+  compare_by(chain_of(@keys)[..count], @records[@rows[a]], @records[@rows[b]])
+}
+
 // With no keys yet, the records are all tied, and so are in input order.
 pub fn Ordering.new(take records: List<T>) -> Ordering<T> {
-  claim identical(result.records, old records)
+  claim identical(result.records, old records) and result.keys.is_empty()
 
   rows = List.filled_by(records.size, row => row)
   is_tied = List.filled_by(records.size, position => position > 0)
@@ -70,6 +83,10 @@ pub fn Ordering.then_by<T, K: Ordered + Copy + Owned>(
   direction: Direction = :ascending,
   missing: Missing = :last,
 ) {
+  claim identical(@records, old @records) and adds_key(@keys, old @keys, name)
+  claim @keys.last() is some(added)
+    and added.column.criterion.is_for(record => some(key(record)), Rule { direction, missing })
+
   @then_by_optional(name, always_present(_, key), direction, missing)
 }
 
@@ -84,12 +101,17 @@ pub fn Ordering.then_by_optional<T, K: Ordered + Copy + Owned>(
   direction: Direction = :ascending,
   missing: Missing = :last,
 ) {
+  claim identical(@records, old @records) and adds_key(@keys, old @keys, name)
+  claim @keys.last() is some(added)
+    and added.column.criterion.is_for(key, Rule { direction, missing })
+
   @refine(name, Column.new(key, Rule { direction, missing }))
 }
 
 fn Ordering.refine(edit self, take name: Text, take column: Column<T>) {
   proved require column.sources.is_empty()
-  claim identical(@records, old @records)
+  claim identical(@records, old @records) and adds_key(@keys, old @keys, name)
+  claim @keys.last() is some(added) and identical(added.column.criterion, column.criterion)
 
   // Wherever the earlier keys drew a line, it's still there and no row has crossed it.
   claim every line in 0..@size() {
@@ -220,7 +242,13 @@ fn split<T>(
 
 // Adds a record where the keys put it, after any that it ties with, and returns its position. The
 // records after it move down, so use `insert_all` to add many.
-pub fn Ordering.insert(edit self, take record: T) -> ignorable Int { @insert_all([record])[0] }
+pub fn Ordering.insert(edit self, take record: T) -> ignorable Int {
+  claim identical(@records, old @records + [record])
+  claim identical(chain_of(@keys), chain_of(old @keys)) and names_of(@keys) == names_of(old @keys)
+  claim @rows.get(result) is some(row) and row == old @records.size
+
+  @insert_all([record])[0]
+}
 
 // Adds records as if they had been at the end of the input, and returns the position of each. No
 // key is computed again, and an old record's is only computed if a new one is the first to tie with
@@ -281,7 +309,21 @@ pub fn Ordering.size(self) -> Size { @records.size }
 // Returns a copy of the records, in sorted order.
 pub fn Ordering.sorted<T: Copy>(self) -> List<T> {
   claim is_permutation(result, @records)
+  claim every position, record in result {
+    identical(record, @at(position)) and identical(record, @records[@input_index(position)])
+  }
 
+  claim every b in 0..result.size {
+    every a in 0..b {
+      match compare_by(chain_of(@keys), result[a], result[b]) {
+        :before => true
+        :tied => @input_index(a) < @input_index(b)
+        :after => false
+      }
+    }
+  }
+
+  proof positions_follow_keys(self)
   proof permutation_map(@rows, range_list(0, @size()), row => @records[row])
   prove identical(range_list(0, @size()).map(row => @records[row]), @records)
   @rows.map(row => @records[row])
@@ -323,6 +365,13 @@ pub fn Ordering.ties(self) -> List<Tie> {
     every earlier in 0..later { result[earlier].end <= result[later].start }
   }
 
+  // Two records are in the same group just if they tie on every key.
+  claim every b in 0..@size() {
+    every a in 0..b {
+      (@compare(a, b, @keys.size) == :tied) == any tie in result { tie.start <= a and b < tie.end }
+    }
+  }
+
   var ties = List<Tie>(), start = 0
   for end in 1..@is_tied.size + 1 {
     invariant 0 <= start < end and (start == 0 or start == @size() or not @is_tied[start])
@@ -344,6 +393,28 @@ pub fn Ordering.ties(self) -> List<Tie> {
     start = end
   }
 
+  spec ranks = ranks_by(chain_of(@keys), @records)
+  prove identical(chain_of(@keys)[..@keys.size], chain_of(@keys))
+  prove every tie in ties {
+    every at in tie.start..tie.end { ranks.at(@rows[at]) == ranks.at(@rows[tie.start]) }
+  }
+
+  prove every b in 0..@size() {
+    every a in 0..b {
+      (@compare(a, b, @keys.size) == :tied) == (ranks.at(@rows[a]) == ranks.at(@rows[b]))
+    }
+  }
+
+  prove every b in 0..@size() {
+    every a in 0..b {
+      if ranks.at(@rows[a]) == ranks.at(@rows[b]) {
+        any tie in ties { tie.start <= a and b < tie.end }
+      }
+    }
+  } by {
+    prove @is_tied[b]
+  }
+
   ties
 }
 
@@ -351,10 +422,54 @@ pub fn Ordering.ties(self) -> List<Tie> {
 // key. The positions may be in either order, and needn't be next to each other. No key is computed.
 pub fn Ordering.deciding_key(self, a: Int, b: Int) -> DecidingKey? {
   require 0 <= a < @size(), 0 <= b < @size()
+  claim (result is none) == (@compare(a, b, @keys.size) == :tied)
+  claim if result is some(key) {
+    0 <= key.index < @keys.size
+      and key.name == @keys[key.index].name
+      and @compare(a, b, key.index) == :tied
+      and @compare(a, b, key.index + 1) != :tied
+  }
 
+  spec chain = chain_of(@keys)
+  prove ranks_by(chain[..@keys.size], @records).compare(@rows[a], @rows[b])
+    == @compare(a, b, @keys.size)
   if a == b { return none }
 
   // While two rows are tied with each other, the next key is sure to have been computed for both.
-  index = try @keys.find_where(key => key.column.compare(@rows[a], @rows[b]) != :tied)
-  DecidingKey { index, name: @keys[index].name }
+  for index, key in @keys {
+    invariant @compare(a, b, index) == :tied
+
+    proof filled_column_breaks_ties(key.column, chain[..index], @records)
+    prove identical(chain[..index] + [key.column.criterion], chain[..index + 1])
+    prove @rows[a] != @rows[b]
+    prove ranks_by(chain[..index], @records).compare(@rows[a], @rows[b]) == :tied
+    prove key.column.verdict(@rows[a], @rows[b]) == @compare(a, b, index + 1)
+    proof later_keys_never_overrule(
+      chain[..@keys.size],
+      index + 1,
+      @records[@rows[a]],
+      @records[@rows[b]],
+    )
+    if key.column.compare(@rows[a], @rows[b]) != :tied {
+      return DecidingKey { index, name: key.name }
+    }
+  }
+
+  none
+}
+
+// Ordering's claim about ranks, put in terms of the keys.
+internal proof fn positions_follow_keys<T>(ordering: Ordering<T>) {
+  claim every b in 0..ordering.size() {
+    every a in 0..b {
+      match compare_by(chain_of(ordering.keys), ordering.at(a), ordering.at(b)) {
+        :before => true
+        :tied => ordering.input_index(a) < ordering.input_index(b)
+        :after => false
+      }
+    }
+  } by {
+    prove ranks_by(chain_of(ordering.keys), ordering.records)
+      .precedes(ordering.rows[a], ordering.rows[b])
+  }
 }
