@@ -50,6 +50,8 @@ type NamedKey<T> { name: Text, column: Column<T> }
 
 spec fn chain_of<T>(keys: [NamedKey<T>]) -> [Criterion<T>] { keys.map(key => key.column.criterion) }
 
+internal spec fn Ordering.chain(self) -> [Criterion<T>] { chain_of(@keys) }
+
 spec fn names_of<T>(keys: [NamedKey<T>]) -> [Text] { keys.map(key => key.name) }
 
 // True if `after` is `before` and then one more key, which has this name.
@@ -472,4 +474,13 @@ internal proof fn positions_follow_keys<T>(ordering: Ordering<T>) {
     prove ranks_by(chain_of(ordering.keys), ordering.records)
       .precedes(ordering.rows[a], ordering.rows[b])
   }
+}
+
+// The records and the keys decide the order and the ties, however an ordering came by them.
+internal proof fn there_is_one_order<T>(a: Ordering<T>, b: Ordering<T>) {
+  require identical(a.records, b.records), identical(chain_of(a.keys), chain_of(b.keys))
+  claim a.rows == b.rows and a.is_tied == b.is_tied
+
+  ranks = ranks_by(chain_of(a.keys), a.records)
+  permutation_sorted(a.rows, b.rows, (x, y) => ranks.precedes(x, y))
 }

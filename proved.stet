@@ -1,6 +1,8 @@
 // Generic code is proved for the types that it's called with. These calls have the package proved
-// for keys that are Ints and Texts, with and without missing values. Users can't import this file.
+// for keys that are Ints, Texts and floats, with and without missing values. Users can't import
+// this file.
 
+import ./criterion { compare_by }
 import ./multisort { Direction, Missing, Ordering }
 import ./rule { Rule }
 
@@ -15,11 +17,92 @@ pub fn sort_and_insert(
   direction: Direction,
   missing: Missing,
 ) -> Ordering<Sample> {
+  // These say what a user sees, without the package's own idea of order.
+  claim result.size() == first.size + more.size
+  claim every position in 0..result.size() {
+    (first + more).get(result.input_index(position)) == result.at(position)
+  }
+
+  claim every b in 0..result.size() {
+    every a in 0..b {
+      if result.at(a) == result.at(b) {
+        result.input_index(a) < result.input_index(b)
+      } else {
+        goes_before(result.at(a), result.at(b), direction, missing)
+      }
+    }
+  }
+
   var ordering = Ordering(first)
   ordering.then_by_optional("number", number, direction, missing)
   ordering.then_by("text", text, direction, missing)
+  spec chain = ordering.chain()
+  prove chain.size == 2
+  prove every a: Sample {
+    every b: Sample {
+      (compare_by(chain, a, b) == :tied) == (a == b)
+        and (compare_by(chain, a, b) == :before) == goes_before(a, b, direction, missing)
+    }
+  } by {
+    prove chain[0].compare(a, b) == Rule { direction, missing }.compare(a.number, b.number)
+    prove chain[1].compare(a, b) == Rule { direction, missing }.compare(some(a.text), some(b.text))
+    unfold compare_by(chain, a, b) 3
+  }
+
   ordering.insert_all(more)
+  proof multisort.positions_follow_keys(ordering)
   ordering
+}
+
+spec fn goes_before(a: Sample, b: Sample, direction: Direction, missing: Missing) -> Bool {
+  if a.number == b.number {
+    return if direction == :ascending { a.text < b.text } else { a.text > b.text }
+  }
+
+  x = a.number else return missing == :first
+  y = b.number else return missing == :last
+  if direction == :ascending { x < y } else { x > y }
+}
+
+// Inserting records gives the order that they'd have had at the end of the input.
+pub fn inserting_is_like_sorting(
+  first: List<Sample>,
+  more: List<Sample>,
+  direction: Direction,
+  missing: Missing,
+) -> Bool {
+  claim result
+
+  inserted = sort_and_insert(first, more, direction, missing)
+  var at_once = Ordering(first + more)
+  at_once.then_by_optional("number", number, direction, missing)
+  at_once.then_by("text", text, direction, missing)
+  proof multisort.there_is_one_order(inserted, at_once)
+  inserted.sorted() == at_once.sorted()
+}
+
+fn itself(reading: F64) -> F64 { reading }
+
+// NaNs go where missing values do, and leave the numbers in order.
+pub fn sort_floats(take readings: List<F64>, direction: Direction, missing: Missing) -> List<F64> {
+  claim every b in 0..result.size {
+    every a in 0..b {
+      match (result[a].is_nan(), result[b].is_nan()) {
+        (true, true) => true
+        (true, false) => missing == :first
+        (false, true) => missing == :last
+        (false, false) => if direction == :ascending {
+          result[a] <= result[b]
+        } else {
+          result[a] >= result[b]
+        }
+      }
+    }
+  }
+
+  var ordering = Ordering(readings)
+  ordering.then_by("reading", itself, direction, missing)
+  ordering.sorted()
 }
 
 // A sort is only right, and only stable, if its comparisons never contradict each other.
