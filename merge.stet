@@ -16,7 +16,6 @@ internal fn merge_rows<T>(
   claim ranks.orders(rows) and ranks.marks_ties(rows, is_tied)
   claim every earlier, place in places { rows.get(place.gap + earlier) == place.row }
 
-  proof right_gaps_rise(places, rows, ranks)
   spread(edit rows, places, place => place.row)
   spread(edit is_tied, places, place => place.is_tied)
   prove every at in 0..rows.size {
@@ -41,14 +40,9 @@ internal fn positions_of(places: [Place], old_count: Size) -> List<Int> {
     }
   }
 
-  proof has_each_row(places.map(place => place.row), old_count, old_count + places.size)
   var positions = List.filled(places.size, 0)
   for earlier, place in places {
     invariant positions.size == places.size
-    invariant every done in 0..earlier {
-      positions.get(places[done].row - old_count) is some(position)
-        and position == places[done].gap + done
-    }
 
     positions[place.row - old_count] = place.gap + earlier
   }
@@ -127,19 +121,6 @@ spec fn count_before(places: [Place], position: Int) -> Int {
     places.size
   } else {
     count_before(places[..places.size - 1], position)
-  }
-}
-
-proof fn right_gaps_rise<T>(places: [Place], sorted: [Row], ranks: Ranks<T>) {
-  require are_right(places, sorted, ranks)
-  claim gaps_rise(places, sorted.size)
-
-  prove every at in 1..places.size { places[at - 1].gap <= places[at].gap } by {
-    prove if sorted.get(places[at].gap) is some(next) { ranks.at(next) > ranks.at(places[at].row) }
-  }
-
-  prove every later in 0..places.size {
-    every earlier in 0..later { places[earlier].gap <= places[later].gap }
   }
 }
 

@@ -198,7 +198,6 @@ fn Ordering.tied_rows(self) -> List<Row> {
     ties_are_neighbors(ranks, @rows, @is_tied, at)
   }
 
-  prove every row in 0..@size() { @rows.has(row) }
   rows
 }
 
@@ -230,10 +229,6 @@ fn split<T>(
     } else {
       is_tied[at] == (old is_tied)[at]
     }
-  }
-
-  prove every at in tie.start..tie.end {
-    step.coarse.at(rows[at]) == step.coarse.at(rows[tie.start])
   }
 
   column.sort_part(edit rows, tie.start, tie.end, step)
@@ -268,15 +263,15 @@ pub fn Ordering.insert_all(edit self, take records: List<T>) -> ignorable List<I
   old_count = @records.size
   var placement = Placement(old_count, records.size)
   @records.append(records)
+
+  // Before the first key, everything ties, so the placement's one group is right.
   prove every row in 0..@records.size {
     ranks_by(chain[..0], @records).at(row) == ranks_by(chain[..0], @records).at(0)
   }
 
   for done, edit key in @keys {
-    invariant is_permutation(placement.arrivals, range_list(old_count, @records.size))
     invariant placement.is_right(@rows, ranks_by(chain[..done], @records))
     invariant @keys.size == chain.size
-    invariant every index in done..@keys.size { identical(@keys[index], (old @keys)[index]) }
     invariant every index in 0..done {
       @keys[index].name == (old @keys)[index].name
         and identical(@keys[index].column.criterion, chain[index])
@@ -326,8 +321,6 @@ pub fn Ordering.sorted<T: Copy>(self) -> List<T> {
   }
 
   proof positions_follow_keys(self)
-  proof permutation_map(@rows, range_list(0, @size()), row => @records[row])
-  prove identical(range_list(0, @size()).map(row => @records[row]), @records)
   @rows.map(row => @records[row])
 }
 
@@ -397,9 +390,6 @@ pub fn Ordering.ties(self) -> List<Tie> {
 
   spec ranks = ranks_by(chain_of(@keys), @records)
   prove identical(chain_of(@keys)[..@keys.size], chain_of(@keys))
-  prove every tie in ties {
-    every at in tie.start..tie.end { ranks.at(@rows[at]) == ranks.at(@rows[tie.start]) }
-  }
 
   prove every b in 0..@size() {
     every a in 0..b {
@@ -433,8 +423,6 @@ pub fn Ordering.deciding_key(self, a: Int, b: Int) -> DecidingKey? {
   }
 
   spec chain = chain_of(@keys)
-  prove ranks_by(chain[..@keys.size], @records).compare(@rows[a], @rows[b])
-    == @compare(a, b, @keys.size)
   if a == b { return none }
 
   // While two rows are tied with each other, the next key is sure to have been computed for both.

@@ -122,7 +122,6 @@ fn Placement.rows_to_fill<T>(self, sorted: [Row], ranks: ProofOnly<Ranks<T>>) ->
 
   var rows = List<Row>()
   for done, group in @groups {
-    invariant every row in rows { ranks.is_tied(row) }
     invariant every earlier in 0..done {
       every row: Row {
         if @groups[earlier].needs(row, @arrivals, sorted) { rows.has(row) }
@@ -197,8 +196,6 @@ proof fn newly_tied_row_is_needed<T>(
   prove if group.among.start + 1 < group.among.end {
     sorted[group.among.start] != sorted[group.among.start + 1]
   }
-
-  prove group.needs(row, placement.arrivals, sorted)
 }
 
 spec fn group_with(groups: [Group], arrival: Int) -> Group {
@@ -220,18 +217,11 @@ fn Placement.refine<T>(
   claim @is_right(sorted, step.fine)
 
   @sort_groups(sorted, column, step)
-  spec arrivals = @arrivals
   groups = @groups.take()
   for done, group in groups {
-    invariant @arrivals == arrivals
     invariant @has_right_groups(sorted, step.fine, start_of(groups, done))
 
-    if group.is_tie() {
-      @split(group, sorted, column, step)
-    } else {
-      prove group.is_right(@arrivals, sorted, step.fine)
-      @groups.push(group)
-    }
+    if group.is_tie() { @split(group, sorted, column, step) } else { @groups.push(group) }
   }
 }
 
@@ -246,7 +236,6 @@ fn Placement.sort_groups<T>(
   claim @has_right_groups(_sorted, step.coarse, @arrivals.size)
 
   for done, group in @groups {
-    invariant @arrivals.size == old @arrivals.size and is_permutation(@arrivals, old @arrivals)
     invariant every at, row in @arrivals {
       step.coarse.at(row) == step.coarse.at((old @arrivals)[at])
     }
@@ -258,8 +247,6 @@ fn Placement.sort_groups<T>(
     invariant every at in 1..@arrivals.size {
       at >= start_of(@groups, done) or step.fine.precedes(@arrivals[at - 1], @arrivals[at])
     }
-
-    invariant step.coarse.has_rows(@arrivals)
 
     column.sort_part(edit @arrivals, group.arrivals.start, group.arrivals.end, step)
   }
@@ -323,11 +310,7 @@ fn find_tied<T>(
 
   start = span.start
     + sorted[span.start..span.end].partition_point(other => column.compare(other, row) == :before)
-  prove start == span.start or step.fine.at(sorted[start - 1]) < step.fine.at(row)
-  prove start == span.end or step.fine.at(sorted[start]) >= step.fine.at(row)
   count = sorted[start..span.end].partition_point(other => column.compare(other, row) == :tied)
-  prove count == 0 or step.fine.at(sorted[start + count - 1]) == step.fine.at(row)
-  prove start + count == span.end or step.fine.at(sorted[start + count]) > step.fine.at(row)
   Span { start, end: start + count }
 }
 
@@ -339,18 +322,12 @@ internal fn Placement.places<T>(self, _sorted: [Row], ranks: ProofOnly<Ranks<T>>
 
   var places = List<Place>(), current = 0
   for at, row in @arrivals {
-    invariant places.size == at
-      and every earlier, place in places { place.row == @arrivals[earlier] }
-    invariant are_right(places, _sorted, ranks)
     invariant if @groups.get(current) is some(group) {
       group.arrivals.start <= at <= group.arrivals.end
     }
 
     if at == @groups[current].arrivals.end { current += 1 }
     Group { arrivals, among } = @groups[current]
-    prove arrivals.start <= at < arrivals.end
-    prove arrivals.is_run(@arrivals, ranks, ranks.at(row))
-      and among.is_run(_sorted, ranks, ranks.at(row))
     places.push(Place { row, gap: among.end, is_tied: at > arrivals.start or among.size() > 0 })
   }
 

@@ -98,17 +98,12 @@ pub proof fn has_each_row(rows: [Row], start: Int, end: Int) {
 pub proof fn neighbors_give_order<T>(ranks: Ranks<T>, rows: [Row]) {
   require every at in 1..rows.size { ranks.precedes(rows[at - 1], rows[at]) }
   claim ranks.orders(rows)
-
-  prove every end in 0..rows.size + 1 { ranks.orders_part(rows, 0, end) }
 }
 
 pub proof fn ties_are_neighbors<T>(ranks: Ranks<T>, rows: [Row], is_tied: [Bool], at: Int) {
   require is_permutation(rows, range_list(0, ranks.size())), 0 <= at < rows.size
   require ranks.orders(rows), ranks.marks_ties(rows, is_tied)
   claim ranks.is_tied(rows[at]) == (is_tied[at] or (at + 1 < rows.size and is_tied[at + 1]))
-
-  prove ranks.has_rows(rows)
-  prove every row in 0..ranks.size() { rows.has(row) }
 }
 
 // A record's rank is the number of records that the chain puts before it.
@@ -176,7 +171,6 @@ pub proof fn first_keys_keep_order<T>(
       ranks_by(chain[..count], records).compare(rows[earlier], rows[later]) != :after
     }
   } by {
-    prove ranks_by(chain, first).compare(rows[earlier], rows[later]) != :after
     later_keys_never_overrule(chain, count, first[rows[earlier]], first[rows[later]])
   }
 }
@@ -195,7 +189,6 @@ proof fn ranks_follow_chain<T>(chain: [Criterion<T>], records: [T], a: Row, b: R
     == (comparison == :tied)
 
   chain_is_consistent(chain, records[a], records[b], records[a])
-  chain_is_consistent(chain, records[b], records[a], records[b])
   rank_rises(chain, records, records[a], records[b], a)
   rank_rises(chain, records, records[b], records[a], b)
 }
