@@ -65,19 +65,40 @@ Sorting a million rows by three keys takes about 1.5 s, and inserting one row am
 0.3 ms, since the rows after it have to move (test/large.stet).
 
 ## What's proved
-- After any keys and inserts, `sorted()` returns every record that was put in, exactly once.
-- A new key never moves a row out of the group that it was tied in, or ties rows that had been
-  separated.
-- Comparing two values follows the direction, and puts a missing one where you asked in either
-  direction. For Ints, two comparisons never contradict each other.
-- A key's cache gains exactly the rows that it's asked for, and never changes a value that it holds.
-  The function that computes a row's value is never given a row that the cache already has.
+After any keys and inserts, in any order:
+- `sorted()` returns every record that was put in, exactly once. `at` and `input_index` agree with
+  it.
+- Any two rows are in the order of the first key on which they differ, by that key's direction.
+  Missing values and NaNs go where you asked, in either direction.
+- Rows that tie on every key are in input order.
+- Two rows are in the same group of `ties()` just if they tie on every key. The groups are in order,
+  and each has at least two rows.
+- `deciding_key` gives the name and index of the first key on which two rows differ, and is none
+  just if there's no such key.
+- Inserting records gives the order and the ties that they'd have had at the end of the input, and
+  returns the positions that they're now at.
+- The ordering holds a key's value for just the records that the earlier keys leave tied, and it's
+  the value that the key returned. So none is stored early, or dropped by an insert.
 
-These are about calls that return, and are checked for keys that are Ints and Texts.
+"In order" means by what your keys would return if they were called afresh (criterion.stet), so the
+caches are covered too. proved.stet states the order again for some sample keys, in plain terms that
+share no code with the package.
+
+### Where the proofs stop
+- They're about calls that return. It isn't proved that a call never panics.
+- They're checked for the key types that this project's programs use: Int, Text, F64 and Date. If a
+  key's type is your own, its `<` and `==` have to agree on one order.
+- They rely on std's claims for its sort and its binary search.
+- They see which values are stored, and not how often a key is called.
 
 ## What's only tested
-The rest is tested, mostly against a plain model on generated records, keys and inserts (tests/):
-that the whole list is in order, that tied rows keep their input order, the ties and deciding keys
-that are reported, where inserts go, and how NaNs are treated. So is the ordering's use of the
-caches: that it asks only for tied rows, calls keys in no other way, and keeps each cache from one
-call to the next.
+- That a key is called just once for each value that's stored, and at no other time.
+  tests/key_calls.tests counts the calls after every step, on small generated tables.
+- That valid calls don't panic. The tests compare them with a plain model on generated records, keys
+  and inserts (tests/against_model.tests), and with std's sort on a million rows (test/large.stet).
+- Keys of other types, such as Bools, Decimals, tuples and records, and a NaN inside a tuple.
+  test/user_release.sh also checks that a program with such keys can be released.
+
+## What's checked at run time
+A position's range is checked on every call. tests/positions.tests tries each call just inside
+and outside it.

@@ -24,6 +24,7 @@ pub type Column<T> {
       }
     }
   }
+  // Filling it keeps the criterion and the old rows, and adds just the rows that are asked for.
   claim every records: List<T> {
     every rows: List<Row> {
       if @filler.fill(records, rows) returns some(next) {
@@ -112,6 +113,7 @@ internal fn Column.sort_part(
   @sort(edit rows[start..end], step)
 }
 
+// The same, for a whole slice.
 fn Column.sort(self, edit rows: [Row], step: ProofOnly<Refinement<T>>) {
   proved require @breaks_ties(step), step.coarse.has_rows(rows), step.coarse.orders(rows)
   proved require every row in rows { step.coarse.at(row) == step.coarse.at(rows[0]) }

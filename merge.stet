@@ -4,6 +4,7 @@ import ./cache { Row }
 import ./placement { Place, are_right }
 import ./ranks { Ranks, has_each_row, neighbors_give_order }
 
+// Adds each place's row to the sorted rows, along with whether it ties with the one before it.
 internal fn merge_rows<T>(
   edit rows: List<Row>,
   edit is_tied: List<Bool>,

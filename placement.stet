@@ -63,7 +63,7 @@ pub spec fn are_right<T>(places: [Place], sorted: [Row], ranks: Ranks<T>) -> Boo
 // The new rows, sorted by the keys so far, and their groups in the same order.
 pub type Placement { pub readonly arrivals: List<Row>, groups: List<Group> }
 
-// True if that's so, where the ranks are those of the keys so far.
+// True if the arrivals are sorted and grouped by these ranks.
 pub spec fn Placement.is_right<T>(self, sorted: [Row], ranks: Ranks<T>) -> Bool {
   ranks.orders(@arrivals) and @has_right_groups(sorted, ranks, @arrivals.size)
 }

@@ -1,3 +1,5 @@
+// Claims about whole uses of the package.
+//
 // Generic code is proved for the types that it's called with. These calls have the package proved
 // for keys that are Ints, Texts and floats, with and without missing values. Users can't import
 // this file.

@@ -5,7 +5,8 @@ import ./cache { Row }
 import ./criterion { Criterion, compare_by, later_keys_never_overrule }
 import ./rule { Comparison }
 
-// A rank for each row. A lower one goes first, and equal ones tie.
+// A rank for each row. A lower one goes first, and equal ones tie. It holds what the ranks are
+// worked out from, because a proof-only value can't be made by calling a key, which might panic.
 pub spec type Ranks<T> { chain: List<Criterion<T>>, records: List<T> }
 
 pub spec fn Ranks.size(self) -> Int { @records.size }
@@ -136,6 +137,7 @@ pub spec fn ranks_by<T>(chain: [Criterion<T>], records: [T]) -> Ranks<T> {
   ranks
 }
 
+// True if `records` starts with `first`.
 pub spec fn extends<T: Exact>(records: [T], first: [T]) -> Bool {
   first.size <= records.size and every row, record in first { identical(records[row], record) }
 }
