@@ -15,3 +15,38 @@ fn cost_of_appending(count: Size) -> Int {
 test "adding a row at the end costs about the same in a long table as in a short one" {
   expect cost_of_appending(1_000_000) <= 2 * cost_of_appending(1000)
 }
+
+// Every call that neither moves nor returns more than a few rows.
+type Call = insert_alone | insert_tied | insert_batch | insert_none | read
+
+// The ordering has the numbers below `count`.
+fn make(edit ordering: Ordering<Int>, call: Call, count: Size) {
+  last = count - 1
+  match call {
+    :insert_alone => ordering.insert(count + 100)
+    :insert_tied => ordering.insert(last)
+    :insert_batch => ordering.insert_all([count + 200, last - 1, count + 200])
+    :insert_none => ordering.insert_all([])
+    :read => _ = (ordering.at(last), ordering.input_index(last), ordering.deciding_key(0, last))
+  }
+}
+
+fn bucket(number: Int, width: Int) -> Int { number / width }
+
+// Returns the cost of each call, in a table with a key for each of these sizes of group.
+fn costs(count: Size, widths: [Int]) -> List<Int> {
+  var ordering = Ordering(List.filled_by(count - 1, number => number))
+  for width in widths { ordering.then_by("bucket", bucket(_, width)) }
+  ordering.insert(count - 1)  // The lists grow here.
+  Call.all.map(call => sim.bytes_allocated(() => make(edit ordering, call, count)))
+}
+
+// There may be no key, keys that every row needs, or one that none needs until an insert.
+const chains: List<List<Int>> = [[], [Int.max_value()], [10, 1], [1, 1]]
+
+test "no call that's about a few rows costs much more in a long table" {
+  set_time_limit(120s)
+  widths = chains[each(0..chains.size)]
+  short = costs(1000, widths)
+  for index, cost in costs(1_000_000, widths) { expect cost <= 2 * short[index] }
+}
