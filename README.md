@@ -62,7 +62,8 @@ A *position* is a place in the sorted list, counted from 0. One that's out of ra
 - Texts compare by their bytes. To ignore case, have the key return `unicode.lower(name)`.
 
 Sorting a million rows by three keys takes about 1.5 s, and inserting one row among them about
-0.3 ms, since the rows after it have to move (test/large.stet).
+0.3 ms, since the rows after it have to move (test/large.stet). A row that goes at the end takes a
+few microseconds.
 
 ## What's proved
 After any keys and inserts, in any order:

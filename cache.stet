@@ -6,36 +6,42 @@ import ./rule { answer, comparable }
 pub type Row = Int
 
 const page_size = 256
+const pages_in_book = 256
+const book_size = page_size * pages_in_book
 
 type Slot<K: Owned> = unknown | known(K?)
+type Page<K: Owned> = Frozen<[Slot<K>; page_size]>
+type Book<K: Owned> = Frozen<[Page<K>; pages_in_book]>
 
 // A column has to copy its cache in order to change it (see column.stet). So the slots are in
-// shared pages, and only the pages that change are really copied.
-pub type Cache<K: Owned> { pages: List<Frozen<[Slot<K>; page_size]>> = [] }
+// shared pages, and the pages in shared books. Only those that change are really copied, along with
+// the list of books, which stays short.
+pub type Cache<K: Owned> { books: List<Book<K>> = [] }
 
 pub fn Cache.new() -> Cache<K> { Cache {} }
+
+fn Cache.slot(self, row: Row) -> read Slot<K> {
+  @books[row / book_size][row % book_size / page_size][row % page_size]
+}
 
 pub fn Cache.has(self, row: Row) -> Bool {
   require row >= 0
 
-  row / page_size < @pages.size and @pages[row / page_size][row % page_size] is :known(_)
+  row / book_size < @books.size and @slot(row) is :known(_)
 }
 
 // Returns the row's value, or none if that's missing.
 pub fn Cache.value(self, row: Row) -> read K? {
   claim @holds(row, result)
 
-  match @pages[row / page_size][row % page_size] {
+  match @slot(row) {
     :known(value) => value
     :unknown => panic("a row's key is computed before the row is compared")
   }
 }
 
 pub spec fn Cache.holds(self, row: Row, value: K?) -> Bool {
-  row >= 0
-    and @has(row)
-    and @pages[row / page_size][row % page_size] is :known(held)
-    and identical(held, value)
+  row >= 0 and @has(row) and @slot(row) is :known(held) and identical(held, value)
 }
 
 // Calls `key` for each of the rows that the cache doesn't have yet.
@@ -56,17 +62,24 @@ pub fn Cache.fill<K: Ordered + Copy + Owned>(edit self, rows: [Row], key: fn(Row
     }
   }
 
-  blank = Frozen.of([Slot<K>.unknown; page_size])
   for row in rows {
     if @has(row) { continue }
-    @pages.grow_to(row / page_size + 1, blank)
+    if row / book_size >= @books.size { @books.grow_to(row / book_size + 1, blank_book<K>()) }
     @compute(row, key)
   }
+}
+
+fn blank_book<K: Copy + Owned>() -> Book<K> {
+  Frozen.of([Frozen.of([Slot<K>.unknown; page_size]); pages_in_book])
 }
 
 // This is the only place where a key is called.
 fn Cache.compute<K: Ordered + Copy + Owned>(edit self, row: Row, key: fn(Row) -> K?) {
   proved require row >= 0 and not @has(row)
 
-  @pages[row / page_size].edit_value(page => page[row % page_size] = :known(comparable(key(row))))
+  @books[row / book_size].edit_value(book => {
+    book[row % book_size / page_size].edit_value(page => {
+      page[row % page_size] = :known(comparable(key(row)))
+    })
+  })
 }

@@ -1,6 +1,16 @@
-// Spreads the rows over several pages, with neighbors on both sides of a page's edge.
+const edges = [
+  page_size,
+  2 * page_size,
+  3 * page_size,
+  4 * page_size,
+  book_size,
+  book_size + page_size,
+  3 * book_size,
+]
+
+// Spreads the rows over several pages and books, with neighbors on both sides of each edge.
 fn spread(picks: [u8]) -> List<Row> {
-  picks.map(pick => (Int(pick) / 4 % 4 + 1) * page_size + Int(pick) % 4 - 2)
+  picks.map(pick => edges[Int(pick) / 4 % edges.size] + Int(pick) % 4 - 2)
 }
 
 fn label(row: Row) -> Text? {
@@ -22,6 +32,10 @@ test "a key is called once for each row that's asked for, and for no other" (
 
   expect calls == asked.keys()
   for row in 0..6 * page_size { expect cache.has(row) == asked.has(row) }
+  for edge in edges {
+    for row in edge - 4..edge + 4 { expect cache.has(row) == asked.has(row) }
+  }
+
   for row in asked { expect cache.value(row) == label(row) }
 }
 
