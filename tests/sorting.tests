@@ -67,6 +67,21 @@ test "a NaN goes with the missing values, and leaves the numbers in order" {
   expect ordering.ties() == [Tie { start: 0, end: 2 }, Tie { start: 5, end: 7 }]
 }
 
+fn if_positive(reading: F64) -> F64? {
+  if reading > 0.0 { reading } else { none }
+}
+
+test "by default a key ascends, with missing values last" {
+  var ordering = Ordering<F64>([2.0, 0.0 / 0.0, 1.0])
+  if each(false, true) {
+    ordering.then_by("reading", itself)
+  } else {
+    ordering.then_by_optional("reading", if_positive)
+  }
+
+  expect List.filled_by(3, at => ordering.input_index(at)) == [2, 0, 1]
+}
+
 unique type Word { text: Str }
 
 fn shape(word: Word) -> (Int, Text) { (word.text.size, word.text.lower_ascii()) }
