@@ -87,6 +87,7 @@ fn itself(reading: F64) -> F64 { reading }
 
 // NaNs go where missing values do, and leave the numbers in order.
 pub fn sort_floats(take readings: List<F64>, direction: Direction, missing: Missing) -> List<F64> {
+  claim is_permutation(result, old readings)
   claim every b in 0..result.size {
     every a in 0..b {
       match (result[a].is_nan(), result[b].is_nan()) {
