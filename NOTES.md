@@ -2,7 +2,9 @@
 
 ## Open questions
 - SPEC.md doesn't say whether a float that's NaN is a value. It has no place among the numbers, so
-  it counts as missing here, and so does a tuple or a list that holds one.
+  it counts as missing here, and so does a tuple, a list or a record that holds one. So
+  `("Design", NaN)` ties with `("Sales", NaN)`, away from the other rows of both. The alternative is
+  to refuse such a value.
 - SPEC.md doesn't say where a new record goes among those that it ties with. Here it counts as later
   input, so it goes after them.
 

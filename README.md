@@ -54,11 +54,14 @@ A *position* is a place in the sorted list, counted from 0. One that's out of ra
 - A key returns any owned value that can be copied and has `<`: a number, a Text (not a Str), a
   Bool, a date, a tuple, or a record that `is Ordered`. Each key in a chain can have its own type,
   and the chain can be chosen while the program runs, as from clicks on a table's headings.
+- Values are kept in pages of 256, which are built on the stack. If a key returns an array or a record
+  of a kilobyte or more, put it in a `Frozen`.
 - A key is a named function and not a closure, because the ordering keeps it for later inserts. To
   give it more arguments, write `distance(_, origin)`.
 - A key is computed at most once for a record, and only if the earlier keys left that record tied.
   Its value is kept, so put a costly key late in the chain, where few records will need it.
-- Missing values tie with each other, so the next key sorts them. A NaN counts as missing.
+- Missing values tie with each other, so the next key sorts them. A NaN counts as missing, and so
+  does a whole tuple, list or record that holds one. So make a float that may be NaN a key of its own.
 - Texts compare by their bytes. To ignore case, have the key return `unicode.lower(name)`.
 
 Sorting a million rows by three keys takes about 1.5 s, and inserting one row among them about
@@ -87,8 +90,7 @@ share no code with the package.
 
 ### Where the proofs stop
 - They're about calls that return. It isn't proved that a call never panics.
-- They're checked for the key types that this project's programs use: Int, Text, F64 and Date. If a
-  key's type is your own, its `<` and `==` have to agree on one order.
+- They're checked for the key types that this project's programs use: Int, Text, F64 and Date.
 - They rely on std's claims for its sort and its binary search.
 - They see which values are stored, and not how often a key is called.
 
@@ -97,8 +99,10 @@ share no code with the package.
   tests/key_calls.tests counts the calls after every step, on small generated tables.
 - That valid calls don't panic. The tests compare them with a plain model on generated records, keys
   and inserts (tests/against_model.tests), and with std's sort on a million rows (test/large.stet).
-- Keys of other types, such as Bools, Decimals, tuples and records, and a NaN inside a tuple.
-  test/user_release.sh also checks that a program with such keys can be released.
+- Keys of other types, such as Bools, Decimals, tuples and records. test/user_release.sh releases and
+  runs a program with such keys, and tests/key_types.tests puts NaNs inside tuples, lists and records.
+- That a row at the end is about as cheap to add to a million rows as to a thousand.
+  tests/costs.tests compares the bytes allocated, and not the time.
 
 ## What's checked at run time
 A position's range is checked on every call. tests/positions.tests tries each call just inside
