@@ -1,23 +1,28 @@
 # Notes
 
 ## Open questions
-- SPEC.md doesn't say whether a float that's NaN is a value. It has no place among the numbers, so
-  it counts as missing here, and so does a tuple, a list or a record that holds one. So
-  `("Design", NaN)` ties with `("Sales", NaN)`, away from the other rows of both. The alternative is
-  to refuse such a value.
-- SPEC.md doesn't say where a new record goes among those that it ties with. Here it counts as later
-  input, so it goes after them.
+None.
 
 ## Rules that must always hold
-1. Every record that I put in comes out exactly once.
+1. Every record that I put in comes out exactly once, until I remove or replace it.
 2. Two rows are in the order of the first key on which they differ. A later key never overrules it.
-3. Rows that tie on every key stay in my input order, even under descending keys.
+3. Rows that tie on every key are in the order of their input indexes, even under descending keys.
 4. Missing values go where I asked, whichever the direction.
-5. A key is computed at most once for a record, and only if the earlier keys left that record tied.
-   That goes for the whole life of an ordering, inserts included.
+5. No key is ever computed twice for a record, or for a record that the earlier keys don't leave
+   tied at that moment. A replacement is a new record, and one that has gone ties with nothing.
 6. The ties and the deciding key that I'm told of are the real ones.
-7. Inserting records gives the ordering that I'd have had if they'd been at the end of my input.
+7. After any mix of calls, the order, ties and deciding keys are those that I'd get by sorting afresh
+   the records still there, given in the order of their input indexes. Inserted records count as the
+   end of my input.
+8. An input index always leads to the same record, or its replacement, until I remove it, and to none
+   after that. It's never given out again.
 
 ## Other rules
 - Two keys may have the same name. A deciding key's `index` tells them apart.
 - A row has no deciding key against itself.
+- A call for many is one change. Its positions are those from before it, and one that's out of range
+  or given twice panics.
+- Removing and finding compute no key. A record that stays keeps its values, even if it's now untied.
+- The ordering lets go of a removed or replaced record, and of its key values.
+- Removing or replacing a row costs about what inserting one does, and finding one scans nothing. A
+  small table isn't slow because many rows once passed through it.
