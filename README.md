@@ -45,6 +45,7 @@ A *position* is a place in the sorted list, counted from 0. One that's out of ra
 | `sorted()` | Returns a copy of the records, in order. |
 | `size()`, `at(position)` | Read the records in order without copying them. |
 | `input_index(position)` | Says which of the records that you gave is there. Inserted ones count on from the end. |
+| `find(index)` | Returns the position that an input index is now at, or none if there's no such record. |
 | `ties()` | Returns each group that no key separated, as the positions `start..end`. |
 | `deciding_key(a, b)` | Returns the `name` and `index` of the first key on which two positions differ, or none if they tie. |
 | `insert(record)` | Adds a record, after any that it ties with, and returns its position. |

@@ -338,6 +338,24 @@ pub fn Ordering.input_index(self, position: Int) -> Int {
   @rows[position]
 }
 
+// Returns the position that the record with an input index is now at, or none if there's no such
+// record. No key is computed.
+pub fn Ordering.find(self, index: Int) -> Int? {
+  claim (result is not none) == (0 <= index < @records.size)
+  claim if result is some(position) { 0 <= position < @size() and @input_index(position) == index }
+
+  if not (0 <= index < @records.size) { return none }
+  @rows.partition_point(other => @precedes(other, index))
+}
+
+// True if row a is at an earlier position than row b.
+fn Ordering.precedes(self, a: Row, b: Row) -> Bool {
+  proved require 0 <= a < @records.size, 0 <= b < @records.size
+  claim result == ranks_by(chain_of(@keys), @records).precedes(a, b)
+
+  if @first_difference(a, b) is some(difference) { difference.is_before } else { a < b }
+}
+
 // Returns each group of two or more records that no key has separated, from first to last.
 pub fn Ordering.ties(self) -> List<Tie> {
   claim every tie in result { 0 <= tie.start and tie.start + 2 <= tie.end <= @size() }
@@ -422,26 +440,38 @@ pub fn Ordering.deciding_key(self, a: Int, b: Int) -> DecidingKey? {
       and @compare(a, b, key.index + 1) != :tied
   }
 
+  index = (try @first_difference(@rows[a], @rows[b])).key
+  DecidingKey { index, name: @keys[index].name }
+}
+
+// The index of a key that separates two rows, and whether it puts the first before the second.
+type Difference { key: Int, is_before: Bool }
+
+fn Ordering.first_difference(self, a: Row, b: Row) -> Difference? {
   spec chain = chain_of(@keys)
+  proved require 0 <= a < @records.size, 0 <= b < @records.size
+  claim (result is none) == (compare_by(chain, @records[a], @records[b]) == :tied)
+  claim if result is some(found) {
+    0 <= found.key < @keys.size
+      and compare_by(chain[..found.key], @records[a], @records[b]) == :tied
+      and compare_by(chain[..found.key + 1], @records[a], @records[b]) != :tied
+      and found.is_before == (compare_by(chain, @records[a], @records[b]) == :before)
+  }
+
   if a == b { return none }
 
   // While two rows are tied with each other, the next key is sure to have been computed for both.
   for index, key in @keys {
-    invariant @compare(a, b, index) == :tied
+    invariant compare_by(chain[..index], @records[a], @records[b]) == :tied
 
     proof filled_column_breaks_ties(key.column, chain[..index], @records)
     prove identical(chain[..index] + [key.column.criterion], chain[..index + 1])
-    prove @rows[a] != @rows[b]
-    prove ranks_by(chain[..index], @records).compare(@rows[a], @rows[b]) == :tied
-    prove key.column.verdict(@rows[a], @rows[b]) == @compare(a, b, index + 1)
-    proof later_keys_never_overrule(
-      chain[..@keys.size],
-      index + 1,
-      @records[@rows[a]],
-      @records[@rows[b]],
-    )
-    if key.column.compare(@rows[a], @rows[b]) != :tied {
-      return DecidingKey { index, name: key.name }
+    prove ranks_by(chain[..index], @records).compare(a, b) == :tied
+    prove key.column.verdict(a, b) == compare_by(chain[..index + 1], @records[a], @records[b])
+    proof later_keys_never_overrule(chain, index + 1, @records[a], @records[b])
+    comparison = key.column.compare(a, b)
+    if comparison != :tied {
+      return Difference { key: index, is_before: comparison == :before }
     }
   }
 

@@ -49,6 +49,8 @@ fn expect_same(ordering: Ordering<Numbered>, records: [Record], choices: [Choice
     expect ordering.input_index(position) == index and ordering.at(position).index == index
   }
 
+  for index in -1..=records.size { expect ordering.find(index) == order.find(index) }
+
   ranks = order.map(index => model.ranks(records[index], choices))
   for a in 0..records.size {
     for b in 0..records.size {

@@ -47,7 +47,7 @@ fn add(edit records: List<Record>, batch: [Record]) -> List<Numbered> {
 fn read_everything(ordering: Ordering<Numbered>) {
   _ = (ordering.sorted(), ordering.ties())
   for position in 0..ordering.size() {
-    _ = (ordering.at(position), ordering.input_index(position))
+    _ = (ordering.at(position), ordering.find(ordering.input_index(position)))
     _ = ordering.deciding_key(max(position - 1, 0), position)
   }
 }

@@ -34,6 +34,12 @@ test "the deciding key is the first one on which two rows differ" {
   expect ordering.deciding_key(3, 3) is none
 }
 
+test "an input index leads to its record's position, if it was ever given out" {
+  ordering = staff_table()  // Di Bo Gus | Flo | Cy Ann Ed
+  expect List.filled_by(7, index => ordering.find(index) else -1) == [5, 1, 4, 0, 6, 3, 2]
+  expect ordering.find(each(Int.min_value(), -1, 7, Int.max_value())) is none
+}
+
 fn by_date(direction: Direction, missing: Missing) -> Text {
   var ordering = Ordering(staff())
   ordering.then_by_optional("hired", hired, direction, missing)
