@@ -63,9 +63,24 @@ pub fn Cache.fill<K: Ordered + Copy + Owned>(edit self, rows: [Row], key: fn(Row
   }
 
   for row in rows {
-    if @has(row) { continue }
-    if row / book_size >= @books.size { @books.grow_to(row / book_size + 1, blank_book<K>()) }
-    @compute(row, key)
+    if not @has(row) { @compute(row, key) }
+  }
+}
+
+// Drops the values that these rows have.
+pub fn Cache.forget<K: Copy + Owned>(edit self, rows: [Row]) {
+  claim every row: Row {
+    if row >= 0 { @has(row) == ((old self).has(row) and not rows.has(row)) }
+  }
+
+  claim every row: Row {
+    every value: K? {
+      if (old self).holds(row, value) and not rows.has(row) { @holds(row, value) }
+    }
+  }
+
+  for row in rows {
+    if @has(row) { @set(row, :unknown) }
   }
 }
 
@@ -77,9 +92,14 @@ fn blank_book<K: Copy + Owned>() -> Book<K> {
 fn Cache.compute<K: Ordered + Copy + Owned>(edit self, row: Row, key: fn(Row) -> K?) {
   proved require row >= 0 and not @has(row)
 
+  @set(row, :known(comparable(key(row))))
+}
+
+fn Cache.set<K: Copy + Owned>(edit self, row: Row, take slot: Slot<K>) {
+  if row / book_size >= @books.size { @books.grow_to(row / book_size + 1, blank_book<K>()) }
   @books[row / book_size].edit_value(book => {
-    book[row % book_size / page_size].edit_value(page => {
-      page[row % page_size] = :known(comparable(key(row)))
-    })
+    book[row % book_size / page_size].edit_value(
+      page => swap(edit page[row % page_size], edit slot)
+    )
   })
 }

@@ -47,3 +47,15 @@ test "filling a copy leaves the original as it was" {
   expect other.value(0) == 10 and other.value(1) == 20
   expect not original.has(1)
 }
+
+test "forgetting drops just those rows, and not from a copy" (filled: List<u8>, gone: List<u8>) {
+  var original = Cache<Text>.new()
+  original.fill(spread(filled), label)
+  var cache = copy original
+  cache.forget(spread(gone))
+  for row in spread(filled + gone) {
+    expect original.has(row) == spread(filled).has(row)
+    expect cache.has(row) == not spread(gone).has(row)
+    if cache.has(row) { expect cache.value(row) == label(row) }
+  }
+}

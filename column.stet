@@ -2,7 +2,7 @@
 // a list and be chosen while the program runs.
 //
 // A type is hidden by keeping its values as the stored argument of a stored function. Such an
-// argument can't be edited, so computing more values makes a new column that shares the old ones.
+// argument can't be edited, so changing the values makes a new column that shares the old ones.
 // A proof can't see that argument either, so Column's claims say what the two functions do.
 
 import ./cache { Cache, Row }
@@ -12,7 +12,7 @@ import ./rule { Comparison, Rule, answer }
 
 pub type Column<T> {
   comparer: fn(Row, Row) -> Comparison,
-  filler: Filler<T>,
+  changer: Changer<T>,
   pub readonly criterion: Criterion<T>,
   pub readonly sources: ProofOnly<Sources<T>>,
 }
@@ -24,21 +24,28 @@ pub type Column<T> {
       }
     }
   }
-  // Filling it keeps the criterion and the old rows, and adds just the rows that are asked for.
-  claim every records: List<T> {
-    every rows: List<Row> {
-      if @filler.fill(records, rows) returns some(next) {
-        identical(next.criterion, @criterion)
-          and identical(next.sources, with_rows(@sources, records, rows))
+  // A change keeps the criterion, and affects just the rows that it should.
+  claim every change: Change {
+    every records: List<T> {
+      every rows: List<Row> {
+        if @changer.apply(change, records, rows) returns some(next) {
+          identical(next.criterion, @criterion)
+            and identical(next.sources, sources_after(change, @sources, records, rows))
+        }
       }
     }
   }
 
+// What to do with some rows. Each is named for the method of Column that asks for it.
+type Change = fill | forget
+
 // Column's claim can only be proved of a method with an optional result (see `answer`), and not of
 // the stored function itself. It never really returns none.
-type Filler<T> { function: fn([T], [Row]) -> Column<T>? }
+type Changer<T> { function: fn(Change, [T], [Row]) -> Column<T>? }
 
-fn Filler.fill(self, records: [T], rows: [Row]) -> Column<T>? { @function(records, rows) }
+fn Changer.apply(self, change: Change, records: [T], rows: [Row]) -> Column<T>? {
+  @function(change, records, rows)
+}
 
 // The rows that have been filled, each with the record that its value came from.
 pub type Sources<T> = SpecMap<Row, T>
@@ -79,7 +86,18 @@ pub fn Column.new<T, K: Ordered + Copy + Owned>(take key: fn(T) -> K?, rule: Rul
 pub fn Column.fill(edit self, records: [T], rows: [Row]) {
   claim identical(@criterion, old @criterion) and adds_rows(@sources, old @sources, records, rows)
 
-  self = @filler.fill(records, rows) else panic("a filler always returns a column")
+  @change(:fill, records, rows)
+}
+
+// Drops the values that these rows have, so that they can be filled from other records.
+pub fn Column.forget(edit self, rows: [Row]) {
+  claim identical(@criterion, old @criterion) and drops_rows(@sources, old @sources, rows)
+
+  @change(:forget, [], rows)
+}
+
+fn Column.change(edit self, change: Change, records: [T], rows: [Row]) {
+  self = @changer.apply(change, records, rows) else panic("a changer always returns a column")
 }
 
 // Says where row a goes in relation to row b. Both have to have been filled.
@@ -181,7 +199,7 @@ fn hide<T, K: Ordered + Copy + Owned>(take typed: Typed<T, K>) -> Column<T> {
   state = Frozen.of(typed)
   Column {
     comparer: compare_rows(_, _, state),
-    filler: Filler { function: filled(_, _, state) },
+    changer: Changer { function: changed(_, _, _, state) },
     criterion: state.criterion,
     sources: state.sources,
   }
@@ -195,23 +213,40 @@ fn compare_rows<T, K: Ordered + Copy + Owned>(
   typed.rule.compare(typed.cache.value(a), typed.cache.value(b))
 }
 
-fn filled<T, K: Ordered + Copy + Owned>(
+fn changed<T, K: Ordered + Copy + Owned>(
+  change: Change,
   records: [T],
   rows: [Row],
   typed: Frozen<Typed<T, K>>,
 ) -> Column<T>? {
   claim result is some(column)
     and identical(column.criterion, typed.criterion)
-    and identical(column.sources, with_rows(typed.sources, records, rows))
+    and identical(column.sources, sources_after(change, typed.sources, records, rows))
 
   var next = copy typed.value
-  next.cache.fill(rows, row => typed.key.read(key => key(records[row])))
-  next.sources = proof_only(with_rows(typed.sources, records, rows))
+  match change {
+    :fill => next.cache.fill(rows, row => typed.key.read(key => key(records[row])))
+    :forget => next.cache.forget(rows)
+  }
+
+  next.sources = proof_only(sources_after(change, typed.sources, records, rows))
   hide(next)
 }
 
 // To a proof, this is none if the comparison panics.
 fn ask(comparer: fn(Row, Row) -> Comparison, a: Row, b: Row) -> Comparison? { comparer(a, b) }
+
+spec fn sources_after<T>(
+  change: Change,
+  before: Sources<T>,
+  records: [T],
+  rows: [Row],
+) -> Sources<T> {
+  match change {
+    :fill => with_rows(before, records, rows)
+    :forget => without_rows(before, rows)
+  }
+}
 
 // True if `after` is `before`, with a record for each of these rows that had none.
 spec fn adds_rows<T>(after: Sources<T>, before: Sources<T>, records: [T], rows: [Row]) -> Bool {
@@ -228,4 +263,18 @@ spec fn with_rows<T>(before: Sources<T>, records: [T], rows: [Row]) -> Sources<T
   rest = with_rows(before, records, rows[..rows.size - 1])
   record = records.get(row) else return rest
   if rest.has(row) { rest } else { rest.with_entry(row, record) }
+}
+
+// True if `after` is `before`, without these rows.
+spec fn drops_rows<T>(after: Sources<T>, before: Sources<T>, rows: [Row]) -> Bool {
+  every row: Row {
+    identical(after.get(row), if rows.has(row) { none } else { before.get(row) })
+  }
+}
+
+spec fn without_rows<T>(before: Sources<T>, rows: [Row]) -> Sources<T> {
+  claim drops_rows(result, before, rows)
+
+  row = rows.last() else return before
+  without_rows(before, rows[..rows.size - 1]).without(row)
 }

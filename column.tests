@@ -26,3 +26,11 @@ test "a column keeps the values that it had" {
   column.fill(birds.reversed(), [0, 2])
   expect column.compare(0, 2) == :tied
 }
+
+test "a row that's forgotten is filled from the record that's there now" {
+  var column = Column.new(name, rising)
+  column.fill(birds, [0, 1, 2])
+  column.forget([0])
+  column.fill(birds.reversed(), [0, 2])
+  expect column.compare(0, 2) == :tied and column.compare(0, 1) == :before
+}
