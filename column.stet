@@ -7,7 +7,7 @@
 
 import ./cache { Cache, Row }
 import ./criterion { Criterion, compare_by }
-import ./ranks { Ranks, Refinement, ranks_by }
+import ./ranks { Ranks, Refinement, ranks_by, record_in }
 import ./rule { Comparison, Rule, answer }
 
 pub type Column<T> {
@@ -26,7 +26,7 @@ pub type Column<T> {
   }
   // A change keeps the criterion, and affects just the rows that it should.
   claim every change: Change {
-    every records: List<T> {
+    every records: List<T?> {
       every rows: List<Row> {
         if @changer.apply(change, records, rows) returns some(next) {
           identical(next.criterion, @criterion)
@@ -41,9 +41,9 @@ type Change = fill | forget
 
 // Column's claim can only be proved of a method with an optional result (see `answer`), and not of
 // the stored function itself. It never really returns none.
-type Changer<T> { function: fn(Change, [T], [Row]) -> Column<T>? }
+type Changer<T> { function: fn(Change, [T?], [Row]) -> Column<T>? }
 
-fn Changer.apply(self, change: Change, records: [T], rows: [Row]) -> Column<T>? {
+fn Changer.apply(self, change: Change, records: [T?], rows: [Row]) -> Column<T>? {
   @function(change, records, rows)
 }
 
@@ -83,7 +83,7 @@ pub fn Column.new<T, K: Ordered + Copy + Owned>(take key: fn(T) -> K?, rule: Rul
 }
 
 // Computes the key for each of these rows that hasn't had it computed.
-pub fn Column.fill(edit self, records: [T], rows: [Row]) {
+pub fn Column.fill(edit self, records: [T?], rows: [Row]) {
   claim identical(@criterion, old @criterion) and adds_rows(@sources, old @sources, records, rows)
 
   @change(:fill, records, rows)
@@ -96,7 +96,7 @@ pub fn Column.forget(edit self, rows: [Row]) {
   @change(:forget, [], rows)
 }
 
-fn Column.change(edit self, change: Change, records: [T], rows: [Row]) {
+fn Column.change(edit self, change: Change, records: [T?], rows: [Row]) {
   self = @changer.apply(change, records, rows) else panic("a changer always returns a column")
 }
 
@@ -159,9 +159,9 @@ fn Column.sort(self, edit rows: [Row], step: ProofOnly<Refinement<T>>) {
 }
 
 // True if it has values from these records for the rows that the ranks leave tied, and no others.
-pub spec fn Column.is_filled_for(self, records: [T], ranks: Ranks<T>) -> Bool {
+pub spec fn Column.is_filled_for(self, records: [T?], ranks: Ranks<T>) -> Bool {
   every row: Row {
-    identical(@sources.get(row), if ranks.is_tied(row) { records.get(row) } else { none })
+    identical(@sources.get(row), if ranks.is_tied(row) { record_in(records, row) } else { none })
   }
 }
 
@@ -169,7 +169,7 @@ pub spec fn Column.is_filled_for(self, records: [T], ranks: Ranks<T>) -> Bool {
 pub spec fn Column.breaks_ties(self, step: Refinement<T>) -> Bool {
   step.keeps_order() and every a in 0..step.coarse.size() {
     every b in 0..step.coarse.size() {
-      if a != b and step.coarse.at(a) == step.coarse.at(b) {
+      if step.coarse.ties(a, b) {
         @verdict(a, b) == step.fine.compare(a, b) and @verdict(a, a) == :tied
       }
     }
@@ -184,7 +184,7 @@ pub spec fn Column.verdict(self, a: Row, b: Row) -> Comparison? {
 pub proof fn filled_column_breaks_ties<T>(
   column: Column<T>,
   earlier: [Criterion<T>],
-  records: [T],
+  records: [T?],
 ) {
   require column.is_filled_for(records, ranks_by(earlier, records))
   claim column.breaks_ties(Refinement {
@@ -215,7 +215,7 @@ fn compare_rows<T, K: Ordered + Copy + Owned>(
 
 fn changed<T, K: Ordered + Copy + Owned>(
   change: Change,
-  records: [T],
+  records: [T?],
   rows: [Row],
   typed: Frozen<Typed<T, K>>,
 ) -> Column<T>? {
@@ -225,7 +225,10 @@ fn changed<T, K: Ordered + Copy + Owned>(
 
   var next = copy typed.value
   match change {
-    :fill => next.cache.fill(rows, row => typed.key.read(key => key(records[row])))
+    :fill => next.cache.fill(rows, row => {
+      record = records[row] else panic("only a row that holds a record is filled")
+      typed.key.read(key => key(record))
+    })
     :forget => next.cache.forget(rows)
   }
 
@@ -239,7 +242,7 @@ fn ask(comparer: fn(Row, Row) -> Comparison, a: Row, b: Row) -> Comparison? { co
 spec fn sources_after<T>(
   change: Change,
   before: Sources<T>,
-  records: [T],
+  records: [T?],
   rows: [Row],
 ) -> Sources<T> {
   match change {
@@ -249,19 +252,19 @@ spec fn sources_after<T>(
 }
 
 // True if `after` is `before`, with a record for each of these rows that had none.
-spec fn adds_rows<T>(after: Sources<T>, before: Sources<T>, records: [T], rows: [Row]) -> Bool {
+spec fn adds_rows<T>(after: Sources<T>, before: Sources<T>, records: [T?], rows: [Row]) -> Bool {
   every row: Row {
     is_added = rows.has(row) and not before.has(row)
-    identical(after.get(row), if is_added { records.get(row) } else { before.get(row) })
+    identical(after.get(row), if is_added { record_in(records, row) } else { before.get(row) })
   }
 }
 
-spec fn with_rows<T>(before: Sources<T>, records: [T], rows: [Row]) -> Sources<T> {
+spec fn with_rows<T>(before: Sources<T>, records: [T?], rows: [Row]) -> Sources<T> {
   claim adds_rows(result, before, records, rows)
 
   row = rows.last() else return before
   rest = with_rows(before, records, rows[..rows.size - 1])
-  record = records.get(row) else return rest
+  record = record_in(records, row) else return rest
   if rest.has(row) { rest } else { rest.with_entry(row, record) }
 }
 

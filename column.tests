@@ -3,7 +3,7 @@ data Bird { name: Text, grams: Int? }
 fn name(bird: Bird) -> Text? { bird.name }
 fn grams(bird: Bird) -> Int? { bird.grams }
 
-const birds: List<Bird> = [
+const birds: List<Bird?> = [
   Bird { name: "wren", grams: 9 },
   Bird { name: "heron", grams: 1500 },
   Bird { name: "dodo", grams: none },

@@ -2,7 +2,7 @@
 
 import ./cache { Row }
 import ./placement { Place, are_right }
-import ./ranks { Ranks, has_each_row, neighbors_give_order }
+import ./ranks { Ranks, neighbors_give_order }
 
 // Adds each place's row to the sorted rows, along with whether it ties with the one before it.
 internal fn merge_rows<T>(
@@ -12,7 +12,10 @@ internal fn merge_rows<T>(
   ranks: ProofOnly<Ranks<T>>,
 ) {
   proved require ranks.orders(rows), ranks.marks_ties(rows, is_tied), are_right(places, rows, ranks)
-  proved require every row in rows { row < rows.size }
+  proved require every place in places {
+    every row in rows { row < place.row }
+  }
+
   claim is_permutation(rows, old rows + places.map(place => place.row))
   claim ranks.orders(rows) and ranks.marks_ties(rows, is_tied)
   claim every earlier, place in places { rows.get(place.gap + earlier) == place.row }
@@ -136,7 +139,10 @@ proof fn merged_row_is_in_place<T>(
   at: Int,
 ) {
   require ranks.orders(sorted), ranks.marks_ties(sorted, was_tied), are_right(places, sorted, ranks)
-  require every row in sorted { row < sorted.size }
+  require every place in places {
+    every row in sorted { row < place.row }
+  }
+
   require 0 <= at < rows.size, rows.size == sorted.size + places.size, is_tied.size == rows.size
   require are_moved(sorted, rows, places, 0), are_moved(was_tied, is_tied, places, 0)
   require every earlier, place in places {

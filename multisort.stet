@@ -8,12 +8,12 @@ pub module
 
 import ./cache { Row }
 import ./column { Column, filled_column_breaks_ties }
-import ./criterion { Criterion, compare_by, later_keys_never_overrule }
+import ./criterion { Criterion, compare_by }
 import ./merge { merge_rows, positions_of }
 import ./placement { Placement }
 import ./ranks {
-  Ranks, Refinement, first_keys_keep_order, more_records_keep_ranks, neighbors_give_order, ranks_by,
-  ties_are_neighbors,
+  Ranks, Refinement, compare_in, first_keys_decide, first_keys_keep_order, more_records_keep_ranks,
+  neighbors_give_order, ranks_by, record_in, ties_are_neighbors,
 }
 import ./rule { Comparison, Rule }
 
@@ -28,16 +28,16 @@ pub data DecidingKey { index: Int, name: Text }
 
 // Some records, sorted by the keys that have been applied so far.
 pub type Ordering<T> {
-  // These stay in input order, so a row is an index into them.
-  records: List<T>,
+  // These stay in input order, so a row is an index into them. A row may be empty.
+  records: List<T?>,
   // The row at each position, and whether it ties with the one before it.
   rows: List<Row>,
   is_tied: List<Bool>,
   keys: List<NamedKey<T>>,
 }
-  claim @is_tied.size == @records.size and @rows.size == @records.size
-  // Every record is at exactly one position.
-  claim is_permutation(@rows, range_list(0, @records.size))
+  claim @is_tied.size == @rows.size
+  // Every record is at a position, and by the next claim at only one.
+  claim ranks_by(chain_of(@keys), @records).has_just(@rows)
   // The rows are in the order of the keys, and those that tie are in input order.
   claim ranks_by(chain_of(@keys), @records).orders(@rows)
   claim ranks_by(chain_of(@keys), @records).marks_ties(@rows, @is_tied)
@@ -61,19 +61,29 @@ spec fn adds_key<T>(after: [NamedKey<T>], before: [NamedKey<T>], name: Text) -> 
 }
 
 // Says what the first `count` keys make of the records at two positions, if they're called afresh.
-spec fn Ordering.compare(self, a: Int, b: Int, count: Int) -> Comparison {
+spec fn Ordering.compare(self, a: Int, b: Int, count: Int) -> Comparison? {
   require 0 <= a < @size(), 0 <= b < @size(), 0 <= count <= @keys.size
 
-  compare_by(chain_of(@keys)[..count], @records[@rows[a]], @records[@rows[b]])
+  compare_in(chain_of(@keys)[..count], @records, @rows[a], @rows[b])
 }
 
 // With no keys yet, the records are all tied, and so are in input order.
 pub fn Ordering.new(take records: List<T>) -> Ordering<T> {
-  claim identical(result.records, old records) and result.keys.is_empty()
+  claim identical(result.records, (old records).map(record => some(record)))
+    and result.keys.is_empty()
 
   rows = List.filled_by(records.size, row => row)
   is_tied = List.filled_by(records.size, position => position > 0)
-  Ordering { records, rows, is_tied, keys: [] }
+  var held = List<T?>()
+  add_rows(edit held, records)
+  Ordering { records: held, rows, is_tied, keys: [] }
+}
+
+fn add_rows<T>(edit held: List<T?>, take records: List<T>) {
+  claim identical(held, old held + (old records).map(record => some(record)))
+
+  held.reserve(records.size)
+  for record in take records { held.push(some(record)) }
 }
 
 // Sorts each group of tied records by another key. `key` is called once for each record in such a
@@ -133,10 +143,10 @@ fn Ordering.refine(edit self, take name: Text, take column: Column<T>) {
   proof filled_column_breaks_ties(column, chain, @records)
 
   for done, tie in ties {
-    invariant @rows.size == @records.size and @is_tied.size == @records.size
+    invariant @rows.size == old @rows.size and @is_tied.size == @rows.size
     invariant is_permutation(@rows, old @rows)
     invariant every at, row in @rows {
-      0 <= row < @records.size and step.coarse.at(row) == step.coarse.at((old @rows)[at])
+      step.coarse.has(row) and step.coarse.at(row) == step.coarse.at((old @rows)[at])
     }
 
     invariant every at in 0..@rows.size { (old @is_tied)[at] or not @is_tied[at] }
@@ -240,7 +250,7 @@ fn split<T>(
 // Adds a record where the keys put it, after any that it ties with, and returns its position. The
 // records after it move down, so use `insert_all` to add many.
 pub fn Ordering.insert(edit self, take record: T) -> ignorable Int {
-  claim identical(@records, old @records + [record])
+  claim identical(@records, old @records + [some(record)])
   claim identical(chain_of(@keys), chain_of(old @keys)) and names_of(@keys) == names_of(old @keys)
   claim @rows.get(result) is some(row) and row == old @records.size
 
@@ -251,7 +261,7 @@ pub fn Ordering.insert(edit self, take record: T) -> ignorable Int {
 // key is computed again, and an old record's is only computed if a new one is the first to tie with
 // it.
 pub fn Ordering.insert_all(edit self, take records: List<T>) -> ignorable List<Int> {
-  claim identical(@records, old @records + old records)
+  claim identical(@records, old @records + (old records).map(record => some(record)))
   claim identical(chain_of(@keys), chain_of(old @keys)) and names_of(@keys) == names_of(old @keys)
   claim result.size == old records.size
   claim every index, position in result {
@@ -261,13 +271,11 @@ pub fn Ordering.insert_all(edit self, take records: List<T>) -> ignorable List<I
   if records.is_empty() { return [] }
   spec chain = chain_of(@keys)
   old_count = @records.size
-  var placement = Placement(old_count, records.size)
-  @records.append(records)
+  var placement = Placement(@size(), List.filled_by(records.size, at => old_count + at))
+  add_rows(edit @records, records)
 
   // Before the first key, everything ties, so the placement's one group is right.
-  prove every row in 0..@records.size {
-    ranks_by(chain[..0], @records).at(row) == ranks_by(chain[..0], @records).at(0)
-  }
+  prove placement.is_right(@rows, ranks_by(chain[..0], @records))
 
   for done, edit key in @keys {
     invariant placement.is_right(@rows, ranks_by(chain[..done], @records))
@@ -294,20 +302,19 @@ pub fn Ordering.insert_all(edit self, take records: List<T>) -> ignorable List<I
   proof more_records_keep_ranks(chain, old @records, @records)
   places = placement.places<T>(@rows, proof_only(ranks))
   merge_rows<T>(edit @rows, edit @is_tied, places, proof_only(ranks))
-
-  prove range_list(0, @records.size)
-    == range_list(0, old_count) + range_list(old_count, @records.size)
-
   positions_of(places, old_count)
 }
 
-pub fn Ordering.size(self) -> Size { @records.size }
+pub fn Ordering.size(self) -> Size { @rows.size }
 
 // Returns a copy of the records, in sorted order.
 pub fn Ordering.sorted<T: Copy>(self) -> List<T> {
-  claim is_permutation(result, @records)
+  claim is_permutation(
+    result.map(record => some(record)),
+    @records.filter(held => held is not none),
+  )
   claim every position, record in result {
-    identical(record, @at(position)) and identical(record, @records[@input_index(position)])
+    identical(record, @at(position)) and identical(some(record), @records[@input_index(position)])
   }
 
   claim every b in 0..result.size {
@@ -321,14 +328,14 @@ pub fn Ordering.sorted<T: Copy>(self) -> List<T> {
   }
 
   proof positions_follow_keys(self)
-  @rows.map(row => @records[row])
+  List.filled_by(@size(), position => @at(position))
 }
 
 // Returns the record at a position, without copying it.
 pub fn Ordering.at(self, position: Int) -> read T {
   require 0 <= position < @size()
 
-  @records[@rows[position]]
+  @records[@rows[position]] else panic("a row that has a position holds a record")
 }
 
 // Says which of the records that were given is at a position.
@@ -341,16 +348,16 @@ pub fn Ordering.input_index(self, position: Int) -> Int {
 // Returns the position that the record with an input index is now at, or none if there's no such
 // record. No key is computed.
 pub fn Ordering.find(self, index: Int) -> Int? {
-  claim (result is not none) == (0 <= index < @records.size)
+  claim (result is not none) == (record_in(@records, index) is not none)
   claim if result is some(position) { 0 <= position < @size() and @input_index(position) == index }
 
-  if not (0 <= index < @records.size) { return none }
+  if not (0 <= index < @records.size) or @records[index] is none { return none }
   @rows.partition_point(other => @precedes(other, index))
 }
 
 // True if row a is at an earlier position than row b.
 fn Ordering.precedes(self, a: Row, b: Row) -> Bool {
-  proved require 0 <= a < @records.size, 0 <= b < @records.size
+  proved require record_in(@records, a) is not none, record_in(@records, b) is not none
   claim result == ranks_by(chain_of(@keys), @records).precedes(a, b)
 
   if @first_difference(a, b) is some(difference) { difference.is_before } else { a < b }
@@ -449,26 +456,26 @@ type Difference { key: Int, is_before: Bool }
 
 fn Ordering.first_difference(self, a: Row, b: Row) -> Difference? {
   spec chain = chain_of(@keys)
-  proved require 0 <= a < @records.size, 0 <= b < @records.size
-  claim (result is none) == (compare_by(chain, @records[a], @records[b]) == :tied)
+  proved require record_in(@records, a) is not none, record_in(@records, b) is not none
+  claim (result is none) == (compare_in(chain, @records, a, b) == :tied)
   claim if result is some(found) {
     0 <= found.key < @keys.size
-      and compare_by(chain[..found.key], @records[a], @records[b]) == :tied
-      and compare_by(chain[..found.key + 1], @records[a], @records[b]) != :tied
-      and found.is_before == (compare_by(chain, @records[a], @records[b]) == :before)
+      and compare_in(chain[..found.key], @records, a, b) == :tied
+      and compare_in(chain[..found.key + 1], @records, a, b) != :tied
+      and found.is_before == (compare_in(chain, @records, a, b) == :before)
   }
 
   if a == b { return none }
 
   // While two rows are tied with each other, the next key is sure to have been computed for both.
   for index, key in @keys {
-    invariant compare_by(chain[..index], @records[a], @records[b]) == :tied
+    invariant compare_in(chain[..index], @records, a, b) == :tied
 
     proof filled_column_breaks_ties(key.column, chain[..index], @records)
     prove identical(chain[..index] + [key.column.criterion], chain[..index + 1])
     prove ranks_by(chain[..index], @records).compare(a, b) == :tied
-    prove key.column.verdict(a, b) == compare_by(chain[..index + 1], @records[a], @records[b])
-    proof later_keys_never_overrule(chain, index + 1, @records[a], @records[b])
+    prove key.column.verdict(a, b) == compare_in(chain[..index + 1], @records, a, b)
+    proof first_keys_decide(chain, index + 1, @records, a, b)
     comparison = key.column.compare(a, b)
     if comparison != :tied {
       return Difference { key: index, is_before: comparison == :before }

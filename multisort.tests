@@ -16,8 +16,9 @@ test "no insert computes a key again" (batches: List<List<(u8, u8)>>) {
   ordering.then_by("value", value)
   for batch in batches {
     ordering.insert_all(batch.map(((a, b)) => Probe { group: a % 8, value: b }))
-    groups = ordering.records.map(probe => probe.group)
-    for edit probe in ordering.records {
+    groups = ordering.sorted().map(probe => probe.group)
+    for edit held in ordering.records {
+      edit probe = held else panic("nothing was removed")
       probe.has_group = groups.size > 1
       probe.has_value = groups.count(other => other == probe.group) > 1
     }

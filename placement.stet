@@ -4,7 +4,7 @@ import ./cache { Row }
 import ./column { Column, filled_column_breaks_ties }
 import ./criterion { Criterion }
 import ./ranks {
-  Ranks, Refinement, extends, has_each_row, more_records_keep_ranks, neighbors_give_order, ranks_by,
+  Ranks, Refinement, extends, more_records_keep_ranks, neighbors_give_order, ranks_by,
 }
 
 type Span { start: Int, end: Int }
@@ -51,7 +51,7 @@ pub data Place { row: Row, gap: Int, is_tied: Bool }
 pub spec fn are_right<T>(places: [Place], sorted: [Row], ranks: Ranks<T>) -> Bool {
   every earlier, place in places {
     rank = ranks.at(place.row)
-    0 <= place.gap <= sorted.size <= place.row
+    0 <= place.gap <= sorted.size
       and (earlier == 0 or ranks.precedes(places[earlier - 1].row, place.row))
       and (every at, row in sorted { (at < place.gap) == (ranks.at(row) <= rank) })
       and place.is_tied
@@ -69,20 +69,26 @@ pub spec fn Placement.is_right<T>(self, sorted: [Row], ranks: Ranks<T>) -> Bool 
 }
 
 spec fn Placement.has_right_groups<T>(self, sorted: [Row], ranks: Ranks<T>, count: Int) -> Bool {
-  (every row in sorted { 0 <= row < sorted.size })
-    and (every row in @arrivals { sorted.size <= row < ranks.size() })
+  ranks.has_rows(sorted)
+    and ranks.has_rows(@arrivals)
+    and are_apart(sorted, @arrivals)
     and cover(@groups, count)
     and every group in @groups { group.is_right(@arrivals, sorted, ranks) }
 }
 
-// Starts with the rows from `old_count` on as the new ones, and everything tied.
-pub fn Placement.new(old_count: Size, new_count: Size) -> Placement {
+// True if no row is in both lists.
+pub spec fn are_apart(sorted: [Row], arrivals: [Row]) -> Bool {
+  every row in arrivals { not sorted.has(row) }
+}
+
+// Starts with everything tied. The arrivals have to be in input order.
+pub fn Placement.new(old_count: Size, take arrivals: List<Row>) -> Placement {
   everything = Group {
-    arrivals: Span { start: 0, end: new_count },
+    arrivals: Span { start: 0, end: arrivals.size },
     among: Span { start: 0, end: old_count },
   }
 
-  Placement { arrivals: List.filled_by(new_count, at => old_count + at), groups: [everything] }
+  Placement { arrivals, groups: [everything] }
 }
 
 // Fills the next key's column for the rows that now need it, and splits each tie by that key.
@@ -90,16 +96,16 @@ pub fn Placement.new(old_count: Size, new_count: Size) -> Placement {
 internal fn Placement.apply<T>(
   edit self,
   edit column: Column<T>,
-  records: [T],
+  records: [T?],
   sorted: [Row],
   earlier: ProofOnly<List<Criterion<T>>>,
-  old_records: ProofOnly<List<T>>,
+  old_records: ProofOnly<List<T?>>,
 ) {
   spec coarse = ranks_by(earlier, records)
   spec fine = ranks_by(earlier + [(old column).criterion], records)
   proved require earlier.size <= Size.max_items()
-  proved require sorted.size == old_records.size and extends(records, old_records)
-  proved require @is_right(sorted, coarse), @has_every_row(sorted, records.size), fine.rise(sorted)
+  proved require ranks_by(earlier, old_records).has_just(sorted), extends(records, old_records)
+  proved require @is_right(sorted, coarse), @has_every_row(sorted, coarse), fine.rise(sorted)
   proved require column.is_filled_for(old_records, ranks_by(earlier, old_records))
   claim is_permutation(@arrivals, old @arrivals) and @is_right(sorted, fine)
   claim identical(column.criterion, (old column).criterion)
@@ -114,10 +120,10 @@ internal fn Placement.apply<T>(
 // Returns the rows that the next key has to be filled for. Old rows that tied with each other had
 // it computed then, but one that stood alone may need it now that a new row has joined it.
 fn Placement.rows_to_fill<T>(self, sorted: [Row], ranks: ProofOnly<Ranks<T>>) -> List<Row> {
-  proved require @is_right(sorted, ranks), @has_every_row(sorted, ranks.size())
+  proved require @is_right(sorted, ranks), @has_every_row(sorted, ranks)
   claim every row in result { ranks.is_tied(row) }
   claim every row in 0..ranks.size() {
-    if ranks.is_tied(row) { result.has(row) or ranks.is_tied_among(row, sorted.size) }
+    if ranks.is_tied(row) { result.has(row) or ranks.is_tied_among(row, sorted) }
   }
 
   var rows = List<Row>()
@@ -135,7 +141,7 @@ fn Placement.rows_to_fill<T>(self, sorted: [Row], ranks: ProofOnly<Ranks<T>>) ->
   }
 
   prove every row in 0..ranks.size() {
-    if ranks.is_tied(row) and not ranks.is_tied_among(row, sorted.size) { rows.has(row) }
+    if ranks.is_tied(row) and not ranks.is_tied_among(row, sorted) { rows.has(row) }
   } by {
     newly_tied_row_is_needed(self, sorted, ranks, row)
   }
@@ -143,9 +149,10 @@ fn Placement.rows_to_fill<T>(self, sorted: [Row], ranks: ProofOnly<Ranks<T>>) ->
   rows
 }
 
-pub spec fn Placement.has_every_row(self, sorted: [Row], count: Int) -> Bool {
-  is_permutation(sorted, range_list(0, sorted.size))
-    and is_permutation(@arrivals, range_list(sorted.size, count))
+pub spec fn Placement.has_every_row<T>(self, sorted: [Row], ranks: Ranks<T>) -> Bool {
+  every row in 0..ranks.size() {
+    if ranks.has(row) { sorted.has(row) or @arrivals.has(row) }
+  }
 }
 
 // True if `rows_to_fill` takes this row from this group.
@@ -158,8 +165,7 @@ spec fn Group.needs(self, row: Row, arrivals: [Row], sorted: [Row]) -> Bool {
 
 proof fn needed_rows_are_tied<T>(group: Group, arrivals: [Row], sorted: [Row], ranks: Ranks<T>) {
   require group.is_right(arrivals, sorted, ranks), group.is_tie(), ranks.orders(arrivals)
-  require every row in sorted { 0 <= row < sorted.size }
-  require every row in arrivals { sorted.size <= row < ranks.size() }
+  require ranks.has_rows(sorted), ranks.has_rows(arrivals), are_apart(sorted, arrivals)
   claim every at in group.among.start..group.among.end { ranks.is_tied(sorted[at]) }
   claim every at in group.arrivals.start..group.arrivals.end { ranks.is_tied(arrivals[at]) }
 
@@ -179,18 +185,17 @@ proof fn newly_tied_row_is_needed<T>(
   ranks: Ranks<T>,
   row: Row,
 ) {
-  require placement.is_right(sorted, ranks), placement.has_every_row(sorted, ranks.size())
-  require ranks.is_tied(row), not ranks.is_tied_among(row, sorted.size)
+  require placement.is_right(sorted, ranks), placement.has_every_row(sorted, ranks)
+  require ranks.is_tied(row), not ranks.is_tied_among(row, sorted)
   claim any group in placement.groups { group.needs(row, placement.arrivals, sorted) }
 
-  // Of this row and one that it ties with, the later is an arrival, and its group has them both.
+  // Either this row or one that it ties with is an arrival, and that one's group has them both.
   other = ranks.partner(row)
-  prove max(row, other) >= sorted.size
-  has_each_row(placement.arrivals, sorted.size, ranks.size())
-  has_each_row(sorted, 0, sorted.size)
-  prove placement.arrivals.has(max(row, other))
-  prove placement.arrivals.has(min(row, other)) or sorted.has(min(row, other))
-  group = group_with(placement.groups, placement.arrivals.find(max(row, other)) else 0)
+  arrival = if placement.arrivals.has(row) { row } else { other }
+  prove placement.arrivals.has(arrival)
+  prove placement.arrivals.has(other) or sorted.has(other)
+  prove placement.arrivals.has(row) or sorted.has(row)
+  group = group_with(placement.groups, placement.arrivals.find(arrival) else 0)
   prove group.arrivals.is_run(placement.arrivals, ranks, ranks.at(row))
     and group.among.is_run(sorted, ranks, ranks.at(row))
   prove if group.among.start + 1 < group.among.end {
@@ -300,7 +305,7 @@ fn find_tied<T>(
   step: ProofOnly<Refinement<T>>,
 ) -> Span {
   proved require column.breaks_ties(step), step.fine.rise(sorted)
-  proved require 0 <= row < step.coarse.size() and every other in sorted { 0 <= other < row }
+  proved require step.coarse.has(row), step.coarse.has_rows(sorted), not sorted.has(row)
   proved require span.is_run(sorted, step.coarse, step.coarse.at(row))
   claim result.is_run(sorted, step.fine, step.fine.at(row))
 

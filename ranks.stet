@@ -7,14 +7,26 @@ import ./rule { Comparison }
 
 // A rank for each row. A lower one goes first, and equal ones tie. It holds what the ranks are
 // worked out from, because a proof-only value can't be made by calling a key, which might panic.
-pub spec type Ranks<T> { chain: List<Criterion<T>>, records: List<T> }
+pub spec type Ranks<T> { chain: List<Criterion<T>>, records: List<T?> }
 
 pub spec fn Ranks.size(self) -> Int { @records.size }
+
+// True if the row holds a record. Only such a row's rank means anything.
+pub spec fn Ranks.has(self, row: Row) -> Bool { record_in(@records, row) is not none }
+
+pub spec fn record_in<T>(records: [T?], row: Row) -> T? {
+  if 0 <= row < records.size { records[row] } else { none }
+}
+
+// Compares the records in two rows, or returns none if either has none.
+pub spec fn compare_in<T>(chain: [Criterion<T>], records: [T?], a: Row, b: Row) -> Comparison? {
+  compare_by(chain, try record_in(records, a), try record_in(records, b))
+}
 
 pub spec fn Ranks.at(self, row: Row) -> Int {
   opaque
 
-  record = @records.get(row) else return 0
+  record = record_in(@records, row) else return 0
   rank(@chain, @records, record)
 }
 
@@ -58,23 +70,36 @@ pub spec fn Ranks.is_in_place(self, rows: [Row], is_tied: [Bool], at: Int) -> Bo
 }
 
 pub spec fn Ranks.has_rows(self, rows: [Row]) -> Bool {
-  every row in rows { 0 <= row < @size() }
+  every row in rows { @has(row) }
 }
 
-// True if some other row has the same rank.
-pub spec fn Ranks.is_tied(self, row: Row) -> Bool { @is_tied_among(row, @size()) }
+// True if these are all the rows that hold a record, and no others.
+pub spec fn Ranks.has_just(self, rows: [Row]) -> Bool {
+  @has_rows(rows) and every row in 0..@size() {
+    if @has(row) { rows.has(row) }
+  }
+}
 
-// The same, counting only the first `count` rows of the input.
-pub spec fn Ranks.is_tied_among(self, row: Row, count: Int) -> Bool {
-  0 <= row < count and any other in 0..count { other != row and @at(other) == @at(row) }
+// True if these are two different records with the same rank.
+pub spec fn Ranks.ties(self, a: Row, b: Row) -> Bool {
+  a != b and @has(a) and @has(b) and @at(a) == @at(b)
+}
+
+pub spec fn Ranks.is_tied(self, row: Row) -> Bool {
+  any other in 0..@size() { @ties(row, other) }
+}
+
+// The same, counting only these rows.
+pub spec fn Ranks.is_tied_among(self, row: Row, rows: [Row]) -> Bool {
+  rows.has(row) and any other in rows { @ties(row, other) }
 }
 
 // Returns a row that this one ties with.
 pub spec fn Ranks.partner(self, row: Row) -> Row {
   require @is_tied(row)
-  claim 0 <= result < @size() and result != row and @at(result) == @at(row)
+  claim @ties(row, result)
 
-  range_list(0, @size()).first_where(other => other != row and @at(other) == @at(row)) else row
+  range_list(0, @size()).first_where(other => @ties(row, other)) else row
 }
 
 // The ranks before and after one more key.
@@ -82,17 +107,12 @@ pub spec data Refinement<T> { coarse: Ranks<T>, fine: Ranks<T> }
 
 // True if the key overrules none of the earlier ones.
 pub spec fn Refinement.keeps_order(self) -> Bool {
-  @fine.size() == @coarse.size() and every a in 0..@coarse.size() {
+  identical(@fine.records, @coarse.records) and every a in 0..@coarse.size() {
     every b in 0..@coarse.size() {
-      if @coarse.at(a) < @coarse.at(b) { @fine.at(a) < @fine.at(b) }
+      if @coarse.has(a) and @coarse.has(b) and @coarse.at(a) < @coarse.at(b) {
+        @fine.at(a) < @fine.at(b)
+      }
     }
-  }
-}
-
-pub proof fn has_each_row(rows: [Row], start: Int, end: Int) {
-  require is_permutation(rows, range_list(start, end))
-  claim every row in start..end { rows.has(row) } by {
-    prove range_list(start, end)[row - start] == row
   }
 }
 
@@ -102,66 +122,62 @@ pub proof fn neighbors_give_order<T>(ranks: Ranks<T>, rows: [Row]) {
 }
 
 pub proof fn ties_are_neighbors<T>(ranks: Ranks<T>, rows: [Row], is_tied: [Bool], at: Int) {
-  require is_permutation(rows, range_list(0, ranks.size())), 0 <= at < rows.size
+  require ranks.has_just(rows), 0 <= at < rows.size
   require ranks.orders(rows), ranks.marks_ties(rows, is_tied)
   claim ranks.is_tied(rows[at]) == (is_tied[at] or (at + 1 < rows.size and is_tied[at + 1]))
 }
 
 // A record's rank is the number of records that the chain puts before it.
-pub spec fn ranks_by<T>(chain: [Criterion<T>], records: [T]) -> Ranks<T> {
+pub spec fn ranks_by<T>(chain: [Criterion<T>], records: [T?]) -> Ranks<T> {
   opaque
 
-  claim result.size() == records.size
+  claim identical(result.records, records)
   claim every a in 0..records.size {
     every b in 0..records.size {
-      result.compare(a, b) == compare_by(chain, records[a], records[b])
+      if result.has(a) and result.has(b) {
+        result.compare(a, b) == compare_in(chain, records, a, b)
+      }
     }
-  }
-
-  prove every a in 0..records.size {
-    every b in 0..records.size {
-      (rank(chain, records, records[a]) < rank(chain, records, records[b]))
-          == (compare_by(chain, records[a], records[b]) == :before)
-        and (rank(chain, records, records[a]) == rank(chain, records, records[b]))
-          == (compare_by(chain, records[a], records[b]) == :tied)
-    }
-  } by {
-    ranks_follow_chain(chain, records, a, b)
   }
 
   ranks = Ranks { chain, records }
-  prove every row, record in records { ranks.at(row) == rank(chain, records, record) } by {
-    unfold ranks.at(row)
+  prove every a in 0..records.size {
+    every b in 0..records.size {
+      if ranks.has(a) and ranks.has(b) { ranks.compare(a, b) == compare_in(chain, records, a, b) }
+    }
+  } by {
+    ranks_follow_chain(ranks, a, b)
   }
 
   ranks
 }
 
-// True if `records` starts with `first`.
-pub spec fn extends<T: Exact>(records: [T], first: [T]) -> Bool {
-  first.size <= records.size and every row, record in first { identical(records[row], record) }
+// True if each record in `first` is in the same row of `records`.
+pub spec fn extends<T>(records: [T?], first: [T?]) -> Bool {
+  first.size <= records.size
+    and every row, record in first { record is none or identical(records[row], record) }
 }
 
 // New records change the old ones' ranks, but not how those compare.
-pub proof fn more_records_keep_ranks<T>(chain: [Criterion<T>], first: [T], records: [T]) {
+pub proof fn more_records_keep_ranks<T>(chain: [Criterion<T>], first: [T?], records: [T?]) {
   spec before = ranks_by(chain, first)
   spec after = ranks_by(chain, records)
 
   require extends(records, first)
 
   claim every a in 0..first.size {
-    every b in 0..first.size { after.compare(a, b) == before.compare(a, b) }
+    every b in 0..first.size {
+      if before.has(a) and before.has(b) { after.compare(a, b) == before.compare(a, b) }
+    }
   }
-
-  claim every row: Row { before.is_tied(row) == after.is_tied_among(row, first.size) }
 }
 
 // Rows that are sorted by a chain are sorted by its first `count` keys, whatever records are added.
 pub proof fn first_keys_keep_order<T>(
   chain: [Criterion<T>],
   count: Int,
-  first: [T],
-  records: [T],
+  first: [T?],
+  records: [T?],
   rows: [Row],
 ) {
   require 0 <= count <= chain.size, extends(records, first)
@@ -173,40 +189,55 @@ pub proof fn first_keys_keep_order<T>(
       ranks_by(chain[..count], records).compare(rows[earlier], rows[later]) != :after
     }
   } by {
-    later_keys_never_overrule(chain, count, first[rows[earlier]], first[rows[later]])
+    first_keys_decide(chain, count, first, rows[earlier], rows[later])
   }
 }
 
-spec fn rank<T>(chain: [Criterion<T>], records: [T], record: T) -> Int {
-  records.count(other => compare_by(chain, other, record) == :before)
+// `later_keys_never_overrule`, for the records in two rows.
+pub proof fn first_keys_decide<T>(
+  chain: [Criterion<T>],
+  count: Int,
+  records: [T?],
+  a: Row,
+  b: Row,
+) {
+  require 0 <= count <= chain.size
+  claim compare_in(chain[..count], records, a, b) == :tied
+    or compare_in(chain, records, a, b) == compare_in(chain[..count], records, a, b)
+
+  if record_in(records, a) is some(x) and record_in(records, b) is some(y) {
+    later_keys_never_overrule(chain, count, x, y)
+  }
 }
 
-proof fn ranks_follow_chain<T>(chain: [Criterion<T>], records: [T], a: Row, b: Row) {
-  require 0 <= a < records.size, 0 <= b < records.size
+spec fn rank<T>(chain: [Criterion<T>], records: [T?], record: T) -> Int {
+  records.count(held => held is some(other) and compare_by(chain, other, record) == :before)
+}
 
-  spec comparison = compare_by(chain, records[a], records[b])
-  claim (rank(chain, records, records[a]) < rank(chain, records, records[b]))
-    == (comparison == :before)
-  claim (rank(chain, records, records[a]) == rank(chain, records, records[b]))
-    == (comparison == :tied)
+proof fn ranks_follow_chain<T>(ranks: Ranks<T>, a: Row, b: Row) {
+  require ranks.has(a), ranks.has(b)
+  claim ranks.compare(a, b) == compare_in(ranks.chain, ranks.records, a, b)
 
-  chain_is_consistent(chain, records[a], records[b], records[a])
-  rank_rises(chain, records, records[a], records[b], a)
-  rank_rises(chain, records, records[b], records[a], b)
+  if ranks.records[a] is some(x) and ranks.records[b] is some(y) {
+    prove ranks.at(a) == rank(ranks.chain, ranks.records, x) by { unfold ranks.at(a) }
+    prove ranks.at(b) == rank(ranks.chain, ranks.records, y) by { unfold ranks.at(b) }
+    chain_is_consistent(ranks.chain, x, y, x)
+    chain_is_consistent(ranks.chain, y, x, y)
+    rank_rises(ranks.chain, ranks.records, x, y, a)
+    rank_rises(ranks.chain, ranks.records, y, x, b)
+  }
 }
 
 // Whatever is before a is before b too, and a itself counts only for b.
-proof fn rank_rises<T>(chain: [Criterion<T>], records: [T], a: T, b: T, row: Row) {
+proof fn rank_rises<T>(chain: [Criterion<T>], records: [T?], a: T, b: T, row: Row) {
   claim if compare_by(chain, b, a) != :before { rank(chain, records, a) <= rank(chain, records, b) }
-  claim if compare_by(chain, a, b) == :before
-      and 0 <= row < records.size
-      and identical(records[row], a) {
+  claim if compare_by(chain, a, b) == :before and identical(record_in(records, row), some(a)) {
     rank(chain, records, a) < rank(chain, records, b)
   }
 
-  if records.last() is some(last) {
+  if records.size > 0 {
     rank_rises(chain, records[..records.size - 1], a, b, row)
-    chain_is_consistent(chain, last, b, a)
+    if records[records.size - 1] is some(last) { chain_is_consistent(chain, last, b, a) }
     chain_is_consistent(chain, a, b, a)
     chain_is_consistent(chain, a, a, a)
   }
