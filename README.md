@@ -50,6 +50,8 @@ A *position* is a place in the sorted list, counted from 0. One that's out of ra
 | `deciding_key(a, b)` | Returns the `name` and `index` of the first key on which two positions differ, or none if they tie. |
 | `insert(record)` | Adds a record, after any that it ties with, and returns its position. |
 | `insert_all(records)` | Adds many in one pass, and returns their positions. |
+| `remove(position)` | Takes a record out, and returns it. The later rows close up. |
+| `remove_all(positions)` | Takes many out in one pass, and returns them in the order asked. |
 
 ## Keys
 - A key returns any owned value that can be copied and has `<`: a number, a Text (not a Str), a

@@ -158,10 +158,21 @@ fn Column.sort(self, edit rows: [Row], step: ProofOnly<Refinement<T>>) {
   }
 }
 
-// True if it has values from these records for the rows that the ranks leave tied, and no others.
+// True if its values are all from these records, and it has one for each row that the ranks leave
+// tied.
 pub spec fn Column.is_filled_for(self, records: [T?], ranks: Ranks<T>) -> Bool {
   every row: Row {
-    identical(@sources.get(row), if ranks.is_tied(row) { record_in(records, row) } else { none })
+    if @sources.has(row) or ranks.is_tied(row) {
+      identical(@sources.get(row), record_in(records, row))
+    }
+  }
+}
+
+// True if it has values for the rows that `before` had, those that the ranks leave tied, and no
+// others.
+pub spec fn Column.adds_tied(self, before: Column<T>, ranks: Ranks<T>) -> Bool {
+  every row: Row {
+    @sources.has(row) == (before.sources.has(row) or ranks.is_tied(row))
   }
 }
 
@@ -269,7 +280,7 @@ spec fn with_rows<T>(before: Sources<T>, records: [T?], rows: [Row]) -> Sources<
 }
 
 // True if `after` is `before`, without these rows.
-spec fn drops_rows<T>(after: Sources<T>, before: Sources<T>, rows: [Row]) -> Bool {
+pub spec fn drops_rows<T>(after: Sources<T>, before: Sources<T>, rows: [Row]) -> Bool {
   every row: Row {
     identical(after.get(row), if rows.has(row) { none } else { before.get(row) })
   }

@@ -7,7 +7,7 @@
 pub module
 
 import ./cache { Row }
-import ./column { Column, filled_column_breaks_ties }
+import ./column { Column, drops_rows, filled_column_breaks_ties }
 import ./criterion { Criterion, compare_by }
 import ./merge { merge_rows, positions_of }
 import ./placement { Placement }
@@ -15,6 +15,7 @@ import ./ranks {
   Ranks, Refinement, compare_in, first_keys_decide, first_keys_keep_order, more_records_keep_ranks,
   neighbors_give_order, ranks_by, record_in, ties_are_neighbors,
 }
+import ./removal { remove_rows, rise_below }
 import ./rule { Comparison, Rule }
 
 pub type Direction = rule.Direction
@@ -41,7 +42,7 @@ pub type Ordering<T> {
   // The rows are in the order of the keys, and those that tie are in input order.
   claim ranks_by(chain_of(@keys), @records).orders(@rows)
   claim ranks_by(chain_of(@keys), @records).marks_ties(@rows, @is_tied)
-  // Each key has been computed for just the records that the earlier keys leave tied.
+  // Each key has a value for the records that the earlier keys leave tied, and none that has gone.
   claim every index, key in @keys {
     key.column.is_filled_for(@records, ranks_by(chain_of(@keys)[..index], @records))
   }
@@ -58,6 +59,20 @@ spec fn names_of<T>(keys: [NamedKey<T>]) -> [Text] { keys.map(key => key.name) }
 spec fn adds_key<T>(after: [NamedKey<T>], before: [NamedKey<T>], name: Text) -> Bool {
   added = after.last() else return false
   identical(after[..after.size - 1], before) and added.name == name
+}
+
+// True if the last key has values for just the records that the earlier keys leave tied.
+spec fn last_is_lazy<T>(keys: [NamedKey<T>], records: [T?]) -> Bool {
+  last = keys.last() else return false
+  ranks = ranks_by(chain_of(keys)[..keys.size - 1], records)
+  every row: Row { last.column.sources.has(row) == ranks.is_tied(row) }
+}
+
+// True if each key has kept its values, and gained just those that it lacked for tied records.
+spec fn stay_lazy<T>(after: [NamedKey<T>], before: [NamedKey<T>], records: [T?]) -> Bool {
+  after.size == before.size and every index, key in after {
+    key.column.adds_tied(before[index].column, ranks_by(chain_of(before)[..index], records))
+  }
 }
 
 // Says what the first `count` keys make of the records at two positions, if they're called afresh.
@@ -96,6 +111,7 @@ pub fn Ordering.then_by<T, K: Ordered + Copy + Owned>(
   missing: Missing = :last,
 ) {
   claim identical(@records, old @records) and adds_key(@keys, old @keys, name)
+  claim last_is_lazy(@keys, @records)
   claim @keys.last() is some(added)
     and added.column.criterion.is_for(record => some(key(record)), Rule { direction, missing })
 
@@ -114,6 +130,7 @@ pub fn Ordering.then_by_optional<T, K: Ordered + Copy + Owned>(
   missing: Missing = :last,
 ) {
   claim identical(@records, old @records) and adds_key(@keys, old @keys, name)
+  claim last_is_lazy(@keys, @records)
   claim @keys.last() is some(added)
     and added.column.criterion.is_for(key, Rule { direction, missing })
 
@@ -123,6 +140,7 @@ pub fn Ordering.then_by_optional<T, K: Ordered + Copy + Owned>(
 fn Ordering.refine(edit self, take name: Text, take column: Column<T>) {
   proved require column.sources.is_empty()
   claim identical(@records, old @records) and adds_key(@keys, old @keys, name)
+  claim last_is_lazy(@keys, @records)
   claim @keys.last() is some(added) and identical(added.column.criterion, column.criterion)
 
   // Wherever the earlier keys drew a line, it's still there and no row has crossed it.
@@ -252,6 +270,7 @@ fn split<T>(
 pub fn Ordering.insert(edit self, take record: T) -> ignorable Int {
   claim identical(@records, old @records + [some(record)])
   claim identical(chain_of(@keys), chain_of(old @keys)) and names_of(@keys) == names_of(old @keys)
+  claim stay_lazy(@keys, old @keys, @records)
   claim @rows.get(result) is some(row) and row == old @records.size
 
   @insert_all([record])[0]
@@ -263,6 +282,7 @@ pub fn Ordering.insert(edit self, take record: T) -> ignorable Int {
 pub fn Ordering.insert_all(edit self, take records: List<T>) -> ignorable List<Int> {
   claim identical(@records, old @records + (old records).map(record => some(record)))
   claim identical(chain_of(@keys), chain_of(old @keys)) and names_of(@keys) == names_of(old @keys)
+  claim stay_lazy(@keys, old @keys, @records)
   claim result.size == old records.size
   claim every index, position in result {
     @rows.get(position) is some(row) and row == old @records.size + index
@@ -284,6 +304,10 @@ pub fn Ordering.insert_all(edit self, take records: List<T>) -> ignorable List<I
       @keys[index].name == (old @keys)[index].name
         and identical(@keys[index].column.criterion, chain[index])
         and @keys[index].column.is_filled_for(@records, ranks_by(chain[..index], @records))
+        and @keys[index].column.adds_tied(
+          (old @keys)[index].column,
+          ranks_by(chain[..index], @records),
+        )
     }
 
     prove identical(chain[..done] + [key.column.criterion], chain[..done + 1])
@@ -303,6 +327,53 @@ pub fn Ordering.insert_all(edit self, take records: List<T>) -> ignorable List<I
   places = placement.places<T>(@rows, proof_only(ranks))
   merge_rows<T>(edit @rows, edit @is_tied, places, proof_only(ranks))
   positions_of(places, old_count)
+}
+
+// Takes out the record at a position, and returns it. The records after it move up, so use
+// `remove_all` to take out many.
+pub fn Ordering.remove(edit self, position: Int) -> ignorable T {
+  require 0 <= position < @size()
+  claim identical(result, (old self).at(position))
+
+  var removed = @remove_all([position])
+  removed.remove(0)
+}
+
+// Takes out the records at some positions, which may be in any order, and returns them in that
+// order. It panics if a position is given twice. No key is computed.
+pub fn Ordering.remove_all(edit self, positions: [Int]) -> ignorable List<T> {
+  require positions.all(position => 0 <= position < @size())
+  spec leaving = positions.map(position => (old @rows)[position])
+  claim identical(result, positions.map(position => (old self).at(position)))
+  claim every row: Row {
+    identical(
+      record_in(@records, row),
+      if leaving.has(row) { none } else { record_in(old @records, row) },
+    )
+  }
+
+  claim identical(chain_of(@keys), chain_of(old @keys)) and names_of(@keys) == names_of(old @keys)
+  claim every index, key in @keys {
+    drops_rows(key.column.sources, (old @keys)[index].column.sources, leaving)
+  }
+
+  gone = in_order(positions, @size())
+  rows = positions.map(position => @rows[position])
+  remove_rows<T>(edit @rows, edit @is_tied, gone, proof_only(ranks_by(chain_of(@keys), @records)))
+  for edit key in @keys { key.column.forget(rows) }
+  rows.map(row => @records[row].take() else panic("a row that has a position holds a record"))
+}
+
+fn in_order(positions: [Int], _size: Size) -> List<Int> {
+  proved require every position in positions { 0 <= position < _size }
+  claim is_permutation(result, positions) and rise_below(result, _size)
+
+  sorted = positions.sorted()
+  for at in 1..sorted.size {
+    if sorted[at - 1] == sorted[at] { panic("a position was given twice") }
+  }
+
+  sorted
 }
 
 pub fn Ordering.size(self) -> Size { @rows.size }

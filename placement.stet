@@ -110,6 +110,7 @@ internal fn Placement.apply<T>(
   claim is_permutation(@arrivals, old @arrivals) and @is_right(sorted, fine)
   claim identical(column.criterion, (old column).criterion)
     and column.is_filled_for(records, coarse)
+    and column.adds_tied(old column, coarse)
 
   proof more_records_keep_ranks(earlier, old_records, records)
   column.fill(records, @rows_to_fill<T>(sorted, proof_only(coarse)))

@@ -1,6 +1,6 @@
 import multisort { DecidingKey, Ordering }
 import random
-import ./model { Choice, Level, Record }
+import ./model { Choice, Level, Record, Table, Value }
 
 data Numbered { index: Int, record: Record }
 
@@ -40,18 +40,20 @@ fn numbered(records: [Record], first: Int) -> List<Numbered> {
   List.filled_by(records.size, at => Numbered { index: first + at, record: records[at] })
 }
 
-fn expect_same(ordering: Ordering<Numbered>, records: [Record], choices: [Choice]) {
-  order = model.order(records, choices)
+fn expect_same(ordering: Ordering<Numbered>, table: Table) {
+  records = table.records()
+  choices = table.choices
+  order = table.order()
   expect ordering.size() == records.size
-  expect ordering.sorted() == order.map(index => Numbered { index, record: records[index] })
+  expect ordering.sorted() == order.map(index => Numbered { index, record: table.record(index) })
   expect ordering.ties() == model.ties(records, choices)
   for position, index in order {
     expect ordering.input_index(position) == index and ordering.at(position).index == index
   }
 
-  for index in -1..=records.size { expect ordering.find(index) == order.find(index) }
+  for index in -1..=table.given.size { expect ordering.find(index) == order.find(index) }
 
-  ranks = order.map(index => model.ranks(records[index], choices))
+  ranks = order.map(index => model.ranks(table.record(index), choices))
   for a in 0..records.size {
     for b in 0..records.size {
       agreed = ranks[a].common_prefix(ranks[b]).size
@@ -64,10 +66,11 @@ fn expect_same(ordering: Ordering<Numbered>, records: [Record], choices: [Choice
 
 fn sort_and_compare(records: [Record], choices: [Choice]) {
   var ordering = Ordering(numbered(records, 0))
-  expect_same(ordering, records, [])
+  given = records.map(record => some(record))
+  expect_same(ordering, Table { given })
   for count, choice in choices {
     apply(edit ordering, choice, model.are_tied(records, choices[..count]))
-    expect_same(ordering, records, choices[..=count])
+    expect_same(ordering, Table { given, choices: choices[..=count] })
   }
 }
 
@@ -78,41 +81,68 @@ test "any chain of keys sorts as the model does" (records: List<Record>, choices
 // The model is quadratic, and runs after each step.
 type Batch = List<Record> where it.size <= 16
 type Steps = List<Step> where it.size <= 24
-type Step = then_by(Choice) | insert(Record) | insert_all(Batch)
+type Picks = List<u8> where it.size <= 16
+type Step = then_by(Choice) | insert(Record) | insert_all(Batch) | remove(u8) | remove_all(Picks)
 
 fn records_in(step: Step) -> List<Record> {
   match step {
-    :then_by(_) => []
+    :then_by(_) | :remove(_) | :remove_all(_) => []
     :insert(record) => [record]
     :insert_all(records) => records
   }
 }
 
+fn positions_in(step: Step, table: Table) -> List<Int> {
+  match step {
+    :then_by(_) | :insert(_) | :insert_all(_) => []
+    :remove(pick) => table.pick([pick])
+    :remove_all(picks) => table.pick(picks)
+  }
+}
+
+fn advance(edit table: Table, step: Step) {
+  match step {
+    :then_by(choice) => table.then_by(choice)
+    :insert(_) | :insert_all(_) => table.insert_all(records_in(step))
+    :remove(_) | :remove_all(_) => table.remove_all(positions_in(step, table))
+  }
+}
+
 fn run_and_compare(first: [Record], steps: [Step]) {
-  // Adding records never undoes a tie, so a key is needed only where it's needed in the end.
-  // key_calls.tests checks when each call is made, and that none is repeated.
-  eventual = first.list() + steps.flat_map(records_in)
-  var ordering = Ordering(numbered(first, 0)), records = first.list(), choices = List<Choice>()
+  var ordering = Ordering(numbered(first, 0))
+  var table = Table { given: first.map(record => some(record)) }
+
+  // This finds the values that are ever needed. key_calls.tests checks when each call is made, and
+  // that none is repeated.
+  var eventual = copy table
+  for step in steps { advance(edit eventual, step) }
+
   for step in steps {
-    arrivals = numbered(records_in(step), records.size)
+    asked = positions_in(step, table)
+    leaving = asked.map(position => copy ordering.at(position))
+    arrivals = numbered(records_in(step), table.given.size)
     var positions = List<Int>()
     match step {
       :then_by(choice) => {
-        apply(edit ordering, choice, model.are_tied(eventual, choices))
-        choices.push(choice)
+        key = table.choices.size
+        is_needed =
+          List.filled_by(eventual.given.size, index => eventual.computed.has(Value { key, index }))
+        apply(edit ordering, choice, is_needed)
       }
       :insert(_) => positions = [ordering.insert(arrivals[0])]
       :insert_all(_) => positions = ordering.insert_all(arrivals)
+      :remove(_) => expect asked.map(position => ordering.remove(position)) == leaving
+      :remove_all(_) => expect ordering.remove_all(asked) == leaving
     }
 
-    records.append(records_in(step))
-    expect_same(ordering, records, choices)
+    advance(edit table, step)
+    expect_same(ordering, table)
     expect positions.map(position => ordering.input_index(position))
       == arrivals.map(item => item.index)
   }
 }
 
-test "keys and inserts in any order give what one sort would" (first: Batch, steps: Steps) {
+test "any mix of calls gives what one sort would" (first: Batch, steps: Steps) {
   set_time_limit(120s)
   run_and_compare(first, steps)
 }

@@ -4,7 +4,7 @@
 // Tests in a file that has one are much slower and get fewer runs, so keep other tests out of it.
 
 import multisort { Ordering }
-import ./model { Call, Choice, Field, Record }
+import ./model { Call, Choice, Field, Record, Table }
 
 data Numbered { index: Int, record: Record }
 
@@ -13,12 +13,12 @@ fn note(_call: Call) {}
 fn expect_calls_so_far(_counts: Map<Call, Int>) {}
 
 fn level(item: Numbered, field: Field) -> u8? {
-  note(Call { field, index: item.index })
+  note(Call { field, index: item.index, record: item.record })
   model.level(item.record, field)
 }
 
 fn flag(item: Numbered) -> Bool {
-  note(Call { field: :flag, index: item.index })
+  note(Call { field: :flag, index: item.index, record: item.record })
   item.record.flag
 }
 
@@ -26,7 +26,8 @@ fn reading(item: Numbered) -> F64 { level(item, :reading).map(F64) else (0.0 / 0
 
 type Batch = List<Record> where it.size <= 4
 type Steps = List<Step> where it.size <= 8
-type Step = then_by(Choice) | insert(Record) | insert_all(Batch)
+type Picks = List<u8> where it.size <= 4
+type Step = then_by(Choice) | insert(Record) | insert_all(Batch) | remove(u8) | remove_all(Picks)
 
 fn apply(edit ordering: Ordering<Numbered>, choice: Choice) {
   Choice { field, direction, missing } = choice
@@ -38,10 +39,17 @@ fn apply(edit ordering: Ordering<Numbered>, choice: Choice) {
 }
 
 // Adds a batch to the model's records, and returns it with each record's input index.
-fn add(edit records: List<Record>, batch: [Record]) -> List<Numbered> {
-  first = records.size
-  records.extend(batch)
+fn add(edit table: Table, batch: [Record]) -> List<Numbered> {
+  first = table.given.size
+  table.insert_all(batch)
   List.filled_by(batch.size, at => Numbered { index: first + at, record: batch[at] })
+}
+
+// Removes some of the model's records, and returns the positions that they had.
+fn remove(edit table: Table, picks: [u8]) -> List<Int> {
+  positions = table.pick(picks)
+  table.remove_all(positions)
+  positions
 }
 
 fn read_everything(ordering: Ordering<Numbered>) {
@@ -58,21 +66,23 @@ fn run_and_count(first: Batch, steps: Steps) {
       and every call, count in counts { note(call).calls.size == count }
   }
 
-  var records = List<Record>(), choices = List<Choice>()
-  var ordering = Ordering(add(edit records, first))
+  var table = Table {}
+  var ordering = Ordering(add(edit table, first))
   for step in steps {
     match step {
       :then_by(choice) => {
         apply(edit ordering, choice)
-        choices.push(choice)
+        table.then_by(choice)
       }
-      :insert(record) => ordering.insert(add(edit records, [record])[0])
-      :insert_all(batch) => ordering.insert_all(add(edit records, batch))
+      :insert(record) => ordering.insert(add(edit table, [record])[0])
+      :insert_all(batch) => ordering.insert_all(add(edit table, batch))
+      :remove(pick) => for position in remove(edit table, [pick]) { ordering.remove(position) }
+      :remove_all(picks) => ordering.remove_all(remove(edit table, picks))
     }
 
-    expect ordering.size() == records.size
+    expect ordering.size() == table.records().size
     read_everything(ordering)
-    expect_calls_so_far(model.calls(records, choices))
+    expect_calls_so_far(table.calls)
   }
 }
 

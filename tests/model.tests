@@ -1,4 +1,4 @@
-// A slow, plain version of SPEC.md, which calls nothing of the package's.
+// A slow, plain version of SPEC.md and NOTES.md, which calls nothing of the package's.
 
 import multisort { Direction, Missing, Tie }
 
@@ -54,17 +54,66 @@ pub fn are_tied(records: [Record], choices: [Choice]) -> List<Bool> {
 }
 
 // One call of a key, for the record with this input index.
-pub data Call { field: Field, index: Int }
+pub data Call { field: Field, index: Int, record: Record }
 
-// Counts the calls that it takes to sort these records: one of each key, for each record that the
-// keys before it leave tied.
-pub fn calls(records: [Record], choices: [Choice]) -> Map<Call, Int> {
-  var found = Map<Call, Int>()
-  for count, choice in choices {
-    for index, is_tied in are_tied(records, choices[..count]) {
-      if is_tied { found.increment(Call { field: choice.field, index }) }
+// What a key returned for the record with an input index. The first key is 0.
+pub data Value { key: Int, index: Int }
+
+// A table that's sorted afresh whenever it's asked about.
+pub data Table {
+  // The record for each input index that was ever given out, or none if it was removed.
+  given: List<Record?> = [],
+  choices: List<Choice> = [],
+  computed: Set<Value> = Set(),
+  calls: Map<Call, Int> = Map(),
+}
+
+// The records that are still there, in the order of their input indexes.
+pub fn Table.records(self) -> List<Record> { @given.filter_map(record => record) }
+
+fn Table.indexes(self) -> List<Int> {
+  List.filled_by(@given.size, index => index).filter(index => @given[index] is not none)
+}
+
+pub fn Table.record(self, index: Int) -> Record { @given[index] else panic("it was removed") }
+
+// Returns the input index at each position.
+pub fn Table.order(self) -> List<Int> {
+  indexes = @indexes()
+  order(@records(), @choices).map(at => indexes[at])
+}
+
+// Turns any numbers into positions that are all different, for as long as there are rows left.
+pub fn Table.pick(self, picks: [u8]) -> List<Int> {
+  var left = List.filled_by(@records().size, position => position)
+  picks.first_items(left.size).map(pick => left.remove(Int(pick) % left.size))
+}
+
+pub fn Table.then_by(edit self, choice: Choice) {
+  @choices.push(choice)
+  @compute()
+}
+
+pub fn Table.insert_all(edit self, records: [Record]) {
+  for record in records { @given.push(record) }
+  @compute()
+}
+
+pub fn Table.remove_all(edit self, positions: [Int]) {
+  indexes = @order()
+  for position in positions { @given[indexes[position]] = none }
+}
+
+// Calls each key for each record that the keys before it leave tied, unless it has been already.
+fn Table.compute(edit self) {
+  indexes = @indexes()
+  records = @records()
+  for key, choice in @choices {
+    for at, is_tied in are_tied(records, @choices[..key]) {
+      index = indexes[at]
+      if not is_tied or @computed.has(Value { key, index }) { continue }
+      @computed.add(Value { key, index })
+      @calls.increment(Call { field: choice.field, index, record: records[at] })
     }
   }
-
-  found
 }

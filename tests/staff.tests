@@ -27,11 +27,20 @@ pub fn staff() -> List<Employee> {
 }
 
 // By department, and then by newest hire, with blank dates last.
-pub fn staff_table() -> Ordering<Employee> {
-  var ordering = Ordering(staff())
+fn table_of(take employees: List<Employee>) -> Ordering<Employee> {
+  var ordering = Ordering(employees)
   ordering.then_by("department", department)
   ordering.then_by_optional("hired", hired, :descending, missing: :last)
   ordering
+}
+
+pub fn staff_table() -> Ordering<Employee> { table_of(staff()) }
+
+// Everyone but Gus: Di Bo | Flo | Cy Ann Ed
+pub fn table_of_six() -> Ordering<Employee> { table_of(copy staff()[..6]) }
+
+pub fn input_indexes(ordering: Ordering<Employee>) -> List<Int> {
+  List.filled_by(ordering.size(), position => ordering.input_index(position))
 }
 
 pub fn names(ordering: Ordering<Employee>) -> Text { ordering.sorted().map(name).join(" ") }
