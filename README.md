@@ -52,6 +52,8 @@ A *position* is a place in the sorted list, counted from 0. One that's out of ra
 | `insert_all(records)` | Adds many in one pass, and returns their positions. |
 | `remove(position)` | Takes a record out, and returns it. The later rows close up. |
 | `remove_all(positions)` | Takes many out in one pass, and returns them in the order asked. |
+| `replace(position, record)` | Swaps in a new record, and returns the position where the keys put it. It takes over the old one's input index, and stands by that among any that it ties with. |
+| `replace_all(changes)` | Takes a list of `(position, record)`, makes them one change, and returns the new positions in the order asked. |
 
 ## Keys
 - A key returns any owned value that can be copied and has `<`: a number, a Text (not a Str), a

@@ -12,27 +12,52 @@ internal fn merge_rows<T>(
   ranks: ProofOnly<Ranks<T>>,
 ) {
   proved require ranks.orders(rows), ranks.marks_ties(rows, is_tied), are_right(places, rows, ranks)
-  proved require every place in places {
-    every row in rows { row < place.row }
-  }
-
   claim is_permutation(rows, old rows + places.map(place => place.row))
   claim ranks.orders(rows) and ranks.marks_ties(rows, is_tied)
   claim every earlier, place in places { rows.get(place.gap + earlier) == place.row }
 
+  mark_followers(edit is_tied, places)
+  spec marked = is_tied
   spread(edit rows, places, place => place.row)
   spread(edit is_tied, places, place => place.is_tied)
   prove every at in 0..rows.size {
     if at == 0 { not is_tied[at] } else { ranks.is_in_place(rows, is_tied, at) }
   } by {
-    merged_row_is_in_place(old rows, old is_tied, rows, is_tied, places, ranks, at)
+    merged_row_is_in_place(old rows, old is_tied, marked, rows, is_tied, places, ranks, at)
   }
 
   proof neighbors_give_order(ranks, rows)
 }
 
-// Returns the position that each new row ends up at, in input order.
-internal fn positions_of(places: [Place], old_count: Size) -> List<Int> {
+// Marks each old row that ties with a new one that's about to go before it.
+fn mark_followers(edit is_tied: [Bool], places: [Place]) {
+  claim are_marked(old is_tied, is_tied, places)
+
+  for place in places {
+    if place.ties_next { is_tied[place.gap] = true }
+  }
+}
+
+spec fn are_marked(before: [Bool], after: [Bool], places: [Place]) -> Bool {
+  after.size == before.size and every at, is_tied in after {
+    is_tied == (before[at] or any place in places { place.ties_next and place.gap == at })
+  }
+}
+
+// Returns the position that each of these new rows ends up at.
+internal fn positions_of(places: [Place], rows: [Row]) -> List<Int> {
+  claim result.size == rows.size
+  claim every index, position in result {
+    any earlier, place in places { place.row == rows[index] and place.gap + earlier == position }
+  }
+
+  var positions = Map<Row, Int>()
+  for earlier, place in places { positions[place.row] = place.gap + earlier }
+  rows.map(row => positions[row])
+}
+
+// The same for the rows from `old_count` on, which is quicker since it needs no Map.
+internal fn positions_from(places: [Place], old_count: Size) -> List<Int> {
   proved require is_permutation(
     places.map(place => place.row),
     range_list(old_count, old_count + places.size),
@@ -132,6 +157,7 @@ spec fn count_before(places: [Place], position: Int) -> Int {
 proof fn merged_row_is_in_place<T>(
   sorted: [Row],
   was_tied: [Bool],
+  marked: [Bool],
   rows: [Row],
   is_tied: [Bool],
   places: [Place],
@@ -139,12 +165,9 @@ proof fn merged_row_is_in_place<T>(
   at: Int,
 ) {
   require ranks.orders(sorted), ranks.marks_ties(sorted, was_tied), are_right(places, sorted, ranks)
-  require every place in places {
-    every row in sorted { row < place.row }
-  }
-
   require 0 <= at < rows.size, rows.size == sorted.size + places.size, is_tied.size == rows.size
-  require are_moved(sorted, rows, places, 0), are_moved(was_tied, is_tied, places, 0)
+  require are_moved(sorted, rows, places, 0), are_moved(marked, is_tied, places, 0)
+  require are_marked(was_tied, marked, places)
   require every earlier, place in places {
     rows.get(place.gap + earlier) == place.row and is_tied.get(place.gap + earlier) == place.is_tied
   }

@@ -9,8 +9,8 @@ pub module
 import ./cache { Row }
 import ./column { Column, drops_rows, filled_column_breaks_ties }
 import ./criterion { Criterion, compare_by }
-import ./merge { merge_rows, positions_of }
-import ./placement { Placement }
+import ./merge { merge_rows, positions_from, positions_of }
+import ./placement { Place, Placement }
 import ./ranks {
   Ranks, Refinement, compare_in, first_keys_decide, first_keys_keep_order, more_records_keep_ranks,
   neighbors_give_order, ranks_by, record_in, ties_are_neighbors,
@@ -90,15 +90,9 @@ pub fn Ordering.new(take records: List<T>) -> Ordering<T> {
   rows = List.filled_by(records.size, row => row)
   is_tied = List.filled_by(records.size, position => position > 0)
   var held = List<T?>()
-  add_rows(edit held, records)
-  Ordering { records: held, rows, is_tied, keys: [] }
-}
-
-fn add_rows<T>(edit held: List<T?>, take records: List<T>) {
-  claim identical(held, old held + (old records).map(record => some(record)))
-
   held.reserve(records.size)
   for record in take records { held.push(some(record)) }
+  Ordering { records: held, rows, is_tied, keys: [] }
 }
 
 // Sorts each group of tied records by another key. `key` is called once for each record in such a
@@ -289,10 +283,27 @@ pub fn Ordering.insert_all(edit self, take records: List<T>) -> ignorable List<I
   }
 
   if records.is_empty() { return [] }
-  spec chain = chain_of(@keys)
   old_count = @records.size
-  var placement = Placement(@size(), List.filled_by(records.size, at => old_count + at))
-  add_rows(edit @records, records)
+  rows = List.filled_by(records.size, at => old_count + at)
+  @records.reserve(records.size)
+  for _ in rows { @records.push(none) }
+  positions_from(@admit(rows, records), old_count)
+}
+
+// Puts each record in one of these empty rows, and sorts the rows in among the others.
+fn Ordering.admit(edit self, rows: [Row], take records: List<T>) -> List<Place> {
+  proved require rows.size == records.size, rows.size > 0, rows.all_distinct(row => row)
+  proved require every row in rows { 0 <= row < @records.size and @records[row] is none }
+  claim are_stored(@records, old @records, rows, old records)
+  claim identical(chain_of(@keys), chain_of(old @keys)) and names_of(@keys) == names_of(old @keys)
+  claim stay_lazy(@keys, old @keys, @records)
+  claim @rows.size == old @rows.size + rows.size
+  claim is_permutation(result.map(place => place.row), rows)
+  claim every earlier, place in result { @rows.get(place.gap + earlier) == place.row }
+
+  spec chain = chain_of(@keys)
+  store(edit @records, rows, records)
+  var placement = Placement(@rows.size, rows.sorted())
 
   // Before the first key, everything ties, so the placement's one group is right.
   prove placement.is_right(@rows, ranks_by(chain[..0], @records))
@@ -326,7 +337,21 @@ pub fn Ordering.insert_all(edit self, take records: List<T>) -> ignorable List<I
   proof more_records_keep_ranks(chain, old @records, @records)
   places = placement.places<T>(@rows, proof_only(ranks))
   merge_rows<T>(edit @rows, edit @is_tied, places, proof_only(ranks))
-  positions_of(places, old_count)
+  places
+}
+
+fn store<T>(edit held: [T?], rows: [Row], take records: List<T>) {
+  proved require rows.size == records.size, rows.all_distinct(row => row)
+  claim are_stored(held, old held, rows, old records)
+
+  for at, record in take records { held[rows[at]] = some(record) }
+}
+
+// True if `after` is `before`, with these records in these rows.
+spec fn are_stored<T>(after: [T?], before: [T?], rows: [Row], records: [T]) -> Bool {
+  after.size == before.size
+    and (every at, row in rows { identical(record_in(after, row), records.get(at)) })
+    and every row, held in before { rows.has(row) or identical(after[row], held) }
 }
 
 // Takes out the record at a position, and returns it. The records after it move up, so use
@@ -374,6 +399,38 @@ fn in_order(positions: [Int], _size: Size) -> List<Int> {
   }
 
   sorted
+}
+
+// Puts a record in place of the one at a position, and returns the position where the keys now put
+// it. It takes over the old one's input index, and stands by that among any that it ties with.
+pub fn Ordering.replace(edit self, position: Int, take record: T) -> ignorable Int {
+  require 0 <= position < @size()
+  claim 0 <= result < @size() and @input_index(result) == (old self).input_index(position)
+
+  @replace_all([(position, record)])[0]
+}
+
+// Replaces the record at each position, all in one change, and returns the new positions in the
+// order asked. It panics if a position is given twice. Keys are computed as for an insert.
+pub fn Ordering.replace_all(edit self, take changes: List<(Int, T)>) -> ignorable List<Int> {
+  require changes.all(change => 0 <= change.0 < @size())
+  claim identical(chain_of(@keys), chain_of(old @keys)) and names_of(@keys) == names_of(old @keys)
+  claim @size() == (old self).size() and result.size == old changes.size
+  claim every at, position in result {
+    0 <= position < @size()
+      and @input_index(position) == (old self).input_index((old changes)[at].0)
+      and identical(@at(position), (old changes)[at].1)
+  }
+
+  if changes.is_empty() { return [] }
+  positions = changes.map(change => change.0)
+  rows = positions.map(position => @rows[position])
+  var records = List<T>()
+  for (_, record) in take changes { records.push(record) }
+
+  // All the old records go first, so that none of them can cause a key to be computed.
+  _ = @remove_all(positions)
+  positions_of(@admit(rows, records), rows)
 }
 
 pub fn Ordering.size(self) -> Size { @rows.size }

@@ -44,8 +44,9 @@ spec fn start_of(groups: [Group], at: Int) -> Int {
 }
 
 // Where a new row goes. `gap` is the number of old rows that come before it, and `is_tied` says
-// whether it ties with the row that will be just before it, old or new.
-pub data Place { row: Row, gap: Int, is_tied: Bool }
+// whether it ties with the row that will be just before it, old or new. `ties_next` says whether it
+// ties with the first old row after it.
+pub data Place { row: Row, gap: Int, is_tied: Bool, ties_next: Bool }
 
 // True if the places are in order, and each is where the ranks put its row.
 pub spec fn are_right<T>(places: [Place], sorted: [Row], ranks: Ranks<T>) -> Bool {
@@ -53,7 +54,9 @@ pub spec fn are_right<T>(places: [Place], sorted: [Row], ranks: Ranks<T>) -> Boo
     rank = ranks.at(place.row)
     0 <= place.gap <= sorted.size
       and (earlier == 0 or ranks.precedes(places[earlier - 1].row, place.row))
-      and (every at, row in sorted { (at < place.gap) == (ranks.at(row) <= rank) })
+      and (every at, row in sorted { (at < place.gap) == ranks.precedes(row, place.row) })
+      and not sorted.has(place.row)
+      and place.ties_next == (place.gap < sorted.size and ranks.at(sorted[place.gap]) == rank)
       and place.is_tied
         == ((earlier > 0 and ranks.at(places[earlier - 1].row) == rank)
           or (place.gap > 0 and ranks.at(sorted[place.gap - 1]) == rank))
@@ -320,11 +323,11 @@ fn find_tied<T>(
   Span { start, end: start + count }
 }
 
-// Returns the new rows' places in sorted order. Each goes after the old rows that it ties with.
-internal fn Placement.places<T>(self, _sorted: [Row], ranks: ProofOnly<Ranks<T>>) -> List<Place> {
-  proved require @is_right(_sorted, ranks)
+// Returns the new rows' places in sorted order.
+internal fn Placement.places<T>(self, sorted: [Row], ranks: ProofOnly<Ranks<T>>) -> List<Place> {
+  proved require @is_right(sorted, ranks), ranks.orders(sorted)
   claim result.map(place => place.row) == @arrivals
-  claim are_right(result, _sorted, ranks)
+  claim are_right(result, sorted, ranks)
 
   var places = List<Place>(), current = 0
   for at, row in @arrivals {
@@ -334,8 +337,21 @@ internal fn Placement.places<T>(self, _sorted: [Row], ranks: ProofOnly<Ranks<T>>
 
     if at == @groups[current].arrivals.end { current += 1 }
     Group { arrivals, among } = @groups[current]
-    places.push(Place { row, gap: among.end, is_tied: at > arrivals.start or among.size() > 0 })
+    gap = find_gap<T>(sorted, among, row, ranks)
+    is_tied = at > arrivals.start or gap > among.start
+    places.push(Place { row, gap, is_tied, ties_next: gap < among.end })
   }
 
   places
+}
+
+// Finds where a row goes among those that it ties with, which are in input order.
+fn find_gap<T>(sorted: [Row], tie: Span, row: Row, ranks: ProofOnly<Ranks<T>>) -> Int {
+  proved require ranks.orders(sorted), tie.is_run(sorted, ranks, ranks.at(row))
+  claim tie.start <= result <= tie.end
+  claim every at, other in sorted { (at < result) == ranks.precedes(other, row) }
+
+  // An inserted row always goes last, and needs no search.
+  if tie.size() == 0 or sorted[tie.end - 1] < row { return tie.end }
+  tie.start + sorted[tie.start..tie.end].partition_point(other => other < row)
 }

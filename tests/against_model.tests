@@ -82,21 +82,33 @@ test "any chain of keys sorts as the model does" (records: List<Record>, choices
 type Batch = List<Record> where it.size <= 16
 type Steps = List<Step> where it.size <= 24
 type Picks = List<u8> where it.size <= 16
-type Step = then_by(Choice) | insert(Record) | insert_all(Batch) | remove(u8) | remove_all(Picks)
+type Edits = List<(u8, Record)> where it.size <= 16
+
+type Step =
+  | then_by(Choice)
+  | insert(Record)
+  | insert_all(Batch)
+  | remove(u8)
+  | remove_all(Picks)
+  | replace(u8, Record)
+  | replace_all(Edits)
 
 fn records_in(step: Step) -> List<Record> {
   match step {
     :then_by(_) | :remove(_) | :remove_all(_) => []
     :insert(record) => [record]
     :insert_all(records) => records
+    :replace(_, record) => [record]
+    :replace_all(edits) => edits.map(change => change.1)
   }
 }
 
 fn positions_in(step: Step, table: Table) -> List<Int> {
   match step {
     :then_by(_) | :insert(_) | :insert_all(_) => []
-    :remove(pick) => table.pick([pick])
+    :remove(pick) | :replace(pick, _) => table.pick([pick])
     :remove_all(picks) => table.pick(picks)
+    :replace_all(edits) => table.pick(edits.map(change => change.0))
   }
 }
 
@@ -105,6 +117,8 @@ fn advance(edit table: Table, step: Step) {
     :then_by(choice) => table.then_by(choice)
     :insert(_) | :insert_all(_) => table.insert_all(records_in(step))
     :remove(_) | :remove_all(_) => table.remove_all(positions_in(step, table))
+    :replace(_, _) | :replace_all(_) =>
+      table.replace_all(positions_in(step, table), records_in(step))
   }
 }
 
@@ -114,25 +128,40 @@ fn run_and_compare(first: [Record], steps: [Step]) {
 
   // This finds the values that are ever needed. key_calls.tests checks when each call is made, and
   // that none is repeated.
-  var eventual = copy table
-  for step in steps { advance(edit eventual, step) }
+  var eventual = copy table, ever_needed = Set<Value>()
+  for step in steps {
+    advance(edit eventual, step)
+    ever_needed.add_all(eventual.computed)
+  }
 
   for step in steps {
     asked = positions_in(step, table)
     leaving = asked.map(position => copy ordering.at(position))
-    arrivals = numbered(records_in(step), table.given.size)
+    changes = List.filled_by(
+      if step is :replace(_, _) | :replace_all(_) { asked.size } else { 0 },
+      at => (asked[at], Numbered { index: leaving[at].index, record: records_in(step)[at] }),
+    )
+
+    arrivals = if step is :insert(_) | :insert_all(_) {
+      numbered(records_in(step), table.given.size)
+    } else {
+      changes.map(change => change.1)
+    }
+
     var positions = List<Int>()
     match step {
       :then_by(choice) => {
         key = table.choices.size
         is_needed =
-          List.filled_by(eventual.given.size, index => eventual.computed.has(Value { key, index }))
+          List.filled_by(eventual.given.size, index => ever_needed.has(Value { key, index }))
         apply(edit ordering, choice, is_needed)
       }
       :insert(_) => positions = [ordering.insert(arrivals[0])]
       :insert_all(_) => positions = ordering.insert_all(arrivals)
       :remove(_) => expect asked.map(position => ordering.remove(position)) == leaving
       :remove_all(_) => expect ordering.remove_all(asked) == leaving
+      :replace(_, _) => positions = changes.map(((at, item)) => ordering.replace(at, item))
+      :replace_all(_) => positions = ordering.replace_all(changes)
     }
 
     advance(edit table, step)

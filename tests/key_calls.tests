@@ -27,7 +27,16 @@ fn reading(item: Numbered) -> F64 { level(item, :reading).map(F64) else (0.0 / 0
 type Batch = List<Record> where it.size <= 4
 type Steps = List<Step> where it.size <= 8
 type Picks = List<u8> where it.size <= 4
-type Step = then_by(Choice) | insert(Record) | insert_all(Batch) | remove(u8) | remove_all(Picks)
+type Edits = List<(u8, Record)> where it.size <= 4
+
+type Step =
+  | then_by(Choice)
+  | insert(Record)
+  | insert_all(Batch)
+  | remove(u8)
+  | remove_all(Picks)
+  | replace(u8, Record)
+  | replace_all(Edits)
 
 fn apply(edit ordering: Ordering<Numbered>, choice: Choice) {
   Choice { field, direction, missing } = choice
@@ -50,6 +59,16 @@ fn remove(edit table: Table, picks: [u8]) -> List<Int> {
   positions = table.pick(picks)
   table.remove_all(positions)
   positions
+}
+
+// Replaces some of the model's records, and returns the same changes for the real table.
+fn edit_rows(edit table: Table, edits: [(u8, Record)]) -> List<(Int, Numbered)> {
+  positions = table.pick(edits.map(change => change.0))
+  indexes = table.order()
+  table.replace_all(positions, edits.map(change => change.1))
+  List.filled_by(positions.size, at => {
+    (positions[at], Numbered { index: indexes[positions[at]], record: edits[at].1 })
+  })
 }
 
 fn read_everything(ordering: Ordering<Numbered>) {
@@ -78,6 +97,10 @@ fn run_and_count(first: Batch, steps: Steps) {
       :insert_all(batch) => ordering.insert_all(add(edit table, batch))
       :remove(pick) => for position in remove(edit table, [pick]) { ordering.remove(position) }
       :remove_all(picks) => ordering.remove_all(remove(edit table, picks))
+      :replace(pick, record) => for (position, item) in edit_rows(edit table, [(pick, record)]) {
+        ordering.replace(position, item)
+      }
+      :replace_all(edits) => ordering.replace_all(edit_rows(edit table, edits))
     }
 
     expect ordering.size() == table.records().size

@@ -104,6 +104,16 @@ pub fn Table.remove_all(edit self, positions: [Int]) {
   for position in positions { @given[indexes[position]] = none }
 }
 
+pub fn Table.replace_all(edit self, positions: [Int], records: [Record]) {
+  indexes = @order()
+  for at, position in positions {
+    @given[indexes[position]] = records[at]
+    @computed.retain(value => value.index != indexes[position])
+  }
+
+  @compute()
+}
+
 // Calls each key for each record that the keys before it leave tied, unless it has been already.
 fn Table.compute(edit self) {
   indexes = @indexes()

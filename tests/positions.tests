@@ -3,7 +3,16 @@ import sim
 import tasks
 import ./staff { Employee, department, staff, table_of_six }
 
-type Call = at | input_index | first_of_two | second_of_two | both_of_two | remove | remove_all
+type Call =
+  | at
+  | input_index
+  | first_of_two
+  | second_of_two
+  | both_of_two
+  | remove
+  | remove_all
+  | replace
+  | replace_all
 
 fn stops(work: fn()) -> Bool {
   sim.allow_panics(1)
@@ -20,6 +29,8 @@ fn make(take ordering: Ordering<Employee>, call: Call, position: Int) {
     :both_of_two => _ = ordering.deciding_key(position, position)
     :remove => ordering.remove(position)
     :remove_all => ordering.remove_all([position])
+    :replace => ordering.replace(position, staff()[0])
+    :replace_all => ordering.replace_all([(position, staff()[0])])
   }
 }
 
@@ -50,5 +61,10 @@ test "a call for many panics just if a position is out of range or given twice" 
   expect is_bad == stops(() => {
     var ordering = table_of_six()
     ordering.remove_all(positions)
+  })
+
+  expect is_bad == stops(() => {
+    var ordering = table_of_six()
+    ordering.replace_all(positions.map(position => (position, staff()[0])))
   })
 }

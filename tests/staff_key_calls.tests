@@ -3,7 +3,7 @@
 
 import multisort { Ordering }
 import time { Date }
-import ./staff { Employee, staff }
+import ./staff { Employee, employee, staff }
 
 fn note(_call: Text) {}
 
@@ -28,14 +28,20 @@ fn first_calls() -> List<Text> {
     + ["Ann", "Bo", "Cy", "Di", "Ed"].map(who => "hired of {who}")
 }
 
-fn expect_all_calls(_calls: List<Text>) {}
+fn expect_counts(_counts: Map<Text, Int>) {}
 
-type Step = then_by_name | remove(Int) | find_all
+type Step =
+  | then_by_name
+  | insert(Employee)
+  | remove(Int)
+  | replace(Int, Employee)
+  | replace_all(List<(Int, Employee)>)
+  | find_all
 
 fn expect_calls(steps: List<Step>, calls: List<Text>) {
-  tested claim before expect_all_calls(all) {
-    note.calls.size == all.size
-      and every call in all { note(call).calls.size == all.count(other => other == call) }
+  tested claim before expect_counts(counts) {
+    note.calls.size == counts.values().sum()
+      and every call, count in counts { note(call).calls.size == count }
   }
 
   var ordering = Ordering(copy staff()[..6])
@@ -44,12 +50,17 @@ fn expect_calls(steps: List<Step>, calls: List<Text>) {
   for step in steps {
     match step {
       :then_by_name => ordering.then_by("name", name)
+      :insert(record) => ordering.insert(record)
       :remove(position) => ordering.remove(position)
+      :replace(position, record) => ordering.replace(position, record)
+      :replace_all(changes) => ordering.replace_all(changes)
       :find_all => for index in -1..=6 { _ = ordering.find(index) }
     }
   }
 
-  expect_all_calls(first_calls() + calls)
+  var expected = Map<Text, Int>()
+  for call in first_calls() + calls { expected.increment(call) }
+  expect_counts(expected)
 }
 
 test "removing and finding compute no key" { expect_calls([:remove(4), :find_all], []) }
@@ -57,4 +68,31 @@ test "removing and finding compute no key" { expect_calls([:remove(4), :find_all
 test "a tie with a record that has gone needs no more keys" {
   expect_calls([:remove(5), :then_by_name], [])
   expect_calls([:remove(3), :then_by_name], ["name of Ann", "name of Ed"])
+}
+
+test "a replacement is a new record" {
+  cy = employee("new Cy", "Sales", "2021-03-01")
+  expect_calls([:replace(3, cy)], ["department of new Cy", "hired of new Cy"])
+}
+
+test "a record that's left alone keeps its values for the next tie" {
+  bo = employee("new Bo", "Legal", "")
+  hal = employee("Hal", "Design", "2022-01-01")
+  calls: List<Text> = ["department of new Bo", "hired of new Bo", "hired of Flo"]
+  expect_calls([:replace(1, bo)], calls)
+  expect_calls([:replace(1, bo), :insert(hal)], calls + ["department of Hal", "hired of Hal"])
+}
+
+test "a replacement doesn't tie with the record that it replaces" {
+  flo = employee("new Flo", "Legal", "2025-01-01")
+  expect_calls([:replace(2, flo)], ["department of new Flo"])
+}
+
+test "nor does it tie with one that the same call replaces" {
+  di = employee("new Di", "Legal", "2019-11-30")
+  flo = employee("new Flo", "Design", "")
+  expect_calls(
+    [:replace_all([(0, di), (2, flo)])],
+    ["department of new Di", "department of new Flo", "hired of new Flo"],
+  )
 }
