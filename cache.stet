@@ -2,7 +2,7 @@
 
 import ./rule { answer, comparable }
 
-// A row is a record's index in the input, which never changes.
+// A row is where a record is kept. Rows are in input order, and sorting doesn't change them.
 pub type Row = Int
 
 const page_size = 256
@@ -82,6 +82,28 @@ pub fn Cache.forget<K: Copy + Owned>(edit self, rows: [Row]) {
   for row in rows {
     if @has(row) { @set(row, :unknown) }
   }
+}
+
+// Returns a cache of just these rows, which are numbered again from 0.
+pub fn Cache.renumbered<K: Copy + Owned>(self, rows: [Row]) -> Cache<K> {
+  claim every at: Row {
+    if at >= 0 {
+      result.has(at) == (at < rows.size and rows[at] >= 0 and @has(rows[at]))
+    }
+  }
+
+  claim every at, row in rows {
+    every value: K? {
+      if @holds(row, value) { result.holds(at, value) }
+    }
+  }
+
+  var moved = Cache<K>.new()
+  for at, row in rows {
+    if @has(row) { moved.set(at, @slot(row)) }
+  }
+
+  moved
 }
 
 fn blank_book<K: Copy + Owned>() -> Book<K> {

@@ -59,3 +59,18 @@ test "forgetting drops just those rows, and not from a copy" (filled: List<u8>, 
     if cache.has(row) { expect cache.value(row) == label(row) }
   }
 }
+
+test "renumbering moves the values of these rows, and drops the rest" (
+  filled: List<u8>,
+  kept: List<u8>,
+) {
+  var cache = Cache<Text>.new()
+  cache.fill(spread(filled), label)
+  moved = cache.renumbered(spread(kept))
+  for at, row in spread(kept) {
+    expect moved.has(at) == cache.has(row)
+    if moved.has(at) { expect moved.value(at) == label(row) }
+  }
+
+  for row in spread(filled) { expect row < kept.size or not moved.has(row) }
+}

@@ -37,7 +37,7 @@ pub type Column<T> {
   }
 
 // What to do with some rows. Each is named for the method of Column that asks for it.
-type Change = fill | forget
+type Change = fill | forget | renumber
 
 // Column's claim can only be proved of a method with an optional result (see `answer`), and not of
 // the stored function itself. It never really returns none.
@@ -94,6 +94,13 @@ pub fn Column.forget(edit self, rows: [Row]) {
   claim identical(@criterion, old @criterion) and drops_rows(@sources, old @sources, rows)
 
   @change(:forget, [], rows)
+}
+
+// Keeps the values of just these rows, which are numbered again from 0.
+pub fn Column.renumber(edit self, rows: [Row]) {
+  claim identical(@criterion, old @criterion) and moves_rows(@sources, old @sources, rows)
+
+  @change(:renumber, [], rows)
 }
 
 fn Column.change(edit self, change: Change, records: [T?], rows: [Row]) {
@@ -241,6 +248,7 @@ fn changed<T, K: Ordered + Copy + Owned>(
       typed.key.read(key => key(record))
     })
     :forget => next.cache.forget(rows)
+    :renumber => next.cache = typed.cache.renumbered(rows)
   }
 
   next.sources = proof_only(sources_after(change, typed.sources, records, rows))
@@ -259,6 +267,7 @@ spec fn sources_after<T>(
   match change {
     :fill => with_rows(before, records, rows)
     :forget => without_rows(before, rows)
+    :renumber => just_rows(before, rows)
   }
 }
 
@@ -291,4 +300,20 @@ spec fn without_rows<T>(before: Sources<T>, rows: [Row]) -> Sources<T> {
 
   row = rows.last() else return before
   without_rows(before, rows[..rows.size - 1]).without(row)
+}
+
+// True if `after` has what `before` had for these rows, numbered from 0, and nothing else.
+pub spec fn moves_rows<T>(after: Sources<T>, before: Sources<T>, rows: [Row]) -> Bool {
+  every at: Row {
+    identical(after.get(at), if 0 <= at < rows.size { before.get(rows[at]) } else { none })
+  }
+}
+
+spec fn just_rows<T>(before: Sources<T>, rows: [Row]) -> Sources<T> {
+  claim if rows.size <= Size.max_items() { moves_rows(result, before, rows) }
+
+  if rows.size == 0 or rows.size > Size.max_items() { return SpecMap<Row, T>() }
+  last = rows.size - 1
+  rest = just_rows(before, rows[..last])
+  if before.get(rows[last]) is some(record) { rest.with_entry(last, record) } else { rest }
 }

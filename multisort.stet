@@ -9,6 +9,7 @@ pub module
 import ./cache { Row }
 import ./column { Column, drops_rows, filled_column_breaks_ties }
 import ./criterion { Criterion, compare_by }
+import ./indexes { Indexes }
 import ./merge { merge_rows, positions_from, positions_of }
 import ./placement { Place, Placement }
 import ./ranks {
@@ -29,14 +30,16 @@ pub data DecidingKey { index: Int, name: Text }
 
 // Some records, sorted by the keys that have been applied so far.
 pub type Ordering<T> {
-  // These stay in input order, so a row is an index into them. A row may be empty.
+  // These stay in input order, so a row is an index into them. A removed record leaves its row
+  // empty, until `compact` drops it.
   records: List<T?>,
+  indexes: Indexes,
   // The row at each position, and whether it ties with the one before it.
   rows: List<Row>,
   is_tied: List<Bool>,
   keys: List<NamedKey<T>>,
 }
-  claim @is_tied.size == @rows.size
+  claim @is_tied.size == @rows.size and @indexes.counts_on_from(@records.size)
   // Every record is at a position, and by the next claim at only one.
   claim ranks_by(chain_of(@keys), @records).has_just(@rows)
   // The rows are in the order of the keys, and those that tie are in input order.
@@ -52,6 +55,19 @@ type NamedKey<T> { name: Text, column: Column<T> }
 spec fn chain_of<T>(keys: [NamedKey<T>]) -> [Criterion<T>] { keys.map(key => key.column.criterion) }
 
 internal spec fn Ordering.chain(self) -> [Criterion<T>] { chain_of(@keys) }
+
+// The record that has an input index, if it's still there.
+internal spec fn Ordering.record_of(self, index: Int) -> T? {
+  record_in(@records, try @indexes.find(index))
+}
+
+// The input index that the next inserted record will get. No record has had it, or any later one.
+internal spec fn Ordering.next_index(self) -> Int { @indexes.at(@records.size) }
+
+// True if the two have the same keys, by the same names.
+spec fn Ordering.has_keys_of(self, other: Ordering<T>) -> Bool {
+  identical(chain_of(@keys), chain_of(other.keys)) and names_of(@keys) == names_of(other.keys)
+}
 
 spec fn names_of<T>(keys: [NamedKey<T>]) -> [Text] { keys.map(key => key.name) }
 
@@ -86,13 +102,15 @@ spec fn Ordering.compare(self, a: Int, b: Int, count: Int) -> Comparison? {
 pub fn Ordering.new(take records: List<T>) -> Ordering<T> {
   claim identical(result.records, (old records).map(record => some(record)))
     and result.keys.is_empty()
+  claim result.size() == old records.size and result.next_index() == old records.size
+  claim every index: Int { identical(result.record_of(index), (old records).get(index)) }
 
   rows = List.filled_by(records.size, row => row)
   is_tied = List.filled_by(records.size, position => position > 0)
   var held = List<T?>()
   held.reserve(records.size)
   for record in take records { held.push(some(record)) }
-  Ordering { records: held, rows, is_tied, keys: [] }
+  Ordering { records: held, indexes: Indexes(), rows, is_tied, keys: [] }
 }
 
 // Sorts each group of tied records by another key. `key` is called once for each record in such a
@@ -105,7 +123,7 @@ pub fn Ordering.then_by<T, K: Ordered + Copy + Owned>(
   missing: Missing = :last,
 ) {
   claim identical(@records, old @records) and adds_key(@keys, old @keys, name)
-  claim last_is_lazy(@keys, @records)
+  claim @indexes == old @indexes and @size() == (old self).size() and last_is_lazy(@keys, @records)
   claim @keys.last() is some(added)
     and added.column.criterion.is_for(record => some(key(record)), Rule { direction, missing })
 
@@ -124,7 +142,7 @@ pub fn Ordering.then_by_optional<T, K: Ordered + Copy + Owned>(
   missing: Missing = :last,
 ) {
   claim identical(@records, old @records) and adds_key(@keys, old @keys, name)
-  claim last_is_lazy(@keys, @records)
+  claim @indexes == old @indexes and @size() == (old self).size() and last_is_lazy(@keys, @records)
   claim @keys.last() is some(added)
     and added.column.criterion.is_for(key, Rule { direction, missing })
 
@@ -134,7 +152,7 @@ pub fn Ordering.then_by_optional<T, K: Ordered + Copy + Owned>(
 fn Ordering.refine(edit self, take name: Text, take column: Column<T>) {
   proved require column.sources.is_empty()
   claim identical(@records, old @records) and adds_key(@keys, old @keys, name)
-  claim last_is_lazy(@keys, @records)
+  claim @indexes == old @indexes and @size() == (old self).size() and last_is_lazy(@keys, @records)
   claim @keys.last() is some(added) and identical(added.column.criterion, column.criterion)
 
   // Wherever the earlier keys drew a line, it's still there and no row has crossed it.
@@ -263,9 +281,10 @@ fn split<T>(
 // records after it move down, so use `insert_all` to add many.
 pub fn Ordering.insert(edit self, take record: T) -> ignorable Int {
   claim identical(@records, old @records + [some(record)])
-  claim identical(chain_of(@keys), chain_of(old @keys)) and names_of(@keys) == names_of(old @keys)
+  claim @has_keys_of(old self)
   claim stay_lazy(@keys, old @keys, @records)
-  claim @rows.get(result) is some(row) and row == old @records.size
+  claim @adds(old self, [record])
+  claim 0 <= result < @size() and @input_index(result) == (old self).next_index()
 
   @insert_all([record])[0]
 }
@@ -275,11 +294,11 @@ pub fn Ordering.insert(edit self, take record: T) -> ignorable Int {
 // it.
 pub fn Ordering.insert_all(edit self, take records: List<T>) -> ignorable List<Int> {
   claim identical(@records, old @records + (old records).map(record => some(record)))
-  claim identical(chain_of(@keys), chain_of(old @keys)) and names_of(@keys) == names_of(old @keys)
+  claim @has_keys_of(old self)
   claim stay_lazy(@keys, old @keys, @records)
-  claim result.size == old records.size
+  claim @adds(old self, old records) and result.size == old records.size
   claim every index, position in result {
-    @rows.get(position) is some(row) and row == old @records.size + index
+    0 <= position < @size() and @input_index(position) == (old self).next_index() + index
   }
 
   if records.is_empty() { return [] }
@@ -290,14 +309,27 @@ pub fn Ordering.insert_all(edit self, take records: List<T>) -> ignorable List<I
   positions_from(@admit(rows, records), old_count)
 }
 
+// True if it has the records that `before` had, and these at the next input indexes.
+spec fn Ordering.adds(self, before: Ordering<T>, records: [T]) -> Bool {
+  first = before.next_index()
+  @size() == before.size() + records.size
+    and @next_index() == first + records.size
+    and every index: Int {
+      identical(
+        @record_of(index),
+        if index < first { before.record_of(index) } else { records.get(index - first) },
+      )
+    }
+}
+
 // Puts each record in one of these empty rows, and sorts the rows in among the others.
 fn Ordering.admit(edit self, rows: [Row], take records: List<T>) -> List<Place> {
   proved require rows.size == records.size, rows.size > 0, rows.all_distinct(row => row)
   proved require every row in rows { 0 <= row < @records.size and @records[row] is none }
   claim are_stored(@records, old @records, rows, old records)
-  claim identical(chain_of(@keys), chain_of(old @keys)) and names_of(@keys) == names_of(old @keys)
+  claim @has_keys_of(old self)
   claim stay_lazy(@keys, old @keys, @records)
-  claim @rows.size == old @rows.size + rows.size
+  claim @indexes == old @indexes and @rows.size == old @rows.size + rows.size
   claim is_permutation(result.map(place => place.row), rows)
   claim every earlier, place in result { @rows.get(place.gap + earlier) == place.row }
 
@@ -359,6 +391,7 @@ spec fn are_stored<T>(after: [T?], before: [T?], rows: [Row], records: [T]) -> B
 pub fn Ordering.remove(edit self, position: Int) -> ignorable T {
   require 0 <= position < @size()
   claim identical(result, (old self).at(position))
+  claim @has_keys_of(old self) and @drops(old self, [position]) and @keeps_values_of(old self)
 
   var removed = @remove_all([position])
   removed.remove(0)
@@ -368,8 +401,65 @@ pub fn Ordering.remove(edit self, position: Int) -> ignorable T {
 // order. It panics if a position is given twice. No key is computed.
 pub fn Ordering.remove_all(edit self, positions: [Int]) -> ignorable List<T> {
   require positions.all(position => 0 <= position < @size())
+  claim result.size == positions.size
+  claim every at, record in result { identical(record, (old self).at(positions[at])) }
+  claim @has_keys_of(old self) and @drops(old self, positions) and @keeps_values_of(old self)
+
+  removed = @vacate(positions)
+
+  // By now there have been more removals than there are rows to renumber, so each one's share of
+  // the work is small.
+  if @records.size > 2 * @size() { @compact() }
+  removed
+}
+
+// True if it has the records that `before` had, apart from those at these positions.
+spec fn Ordering.drops(self, before: Ordering<T>, positions: [Int]) -> Bool {
+  @size() == before.size() - positions.size
+    and @next_index() == before.next_index()
+    and every index: Int {
+      identical(
+        @record_of(index),
+        if before.is_at(index, positions) { none } else { before.record_of(index) },
+      )
+    }
+}
+
+// True if the record with an input index is at one of these positions.
+spec fn Ordering.is_at(self, index: Int, positions: [Int]) -> Bool {
+  any position in positions {
+    0 <= position < @rows.size and @indexes.at(@rows[position]) == index
+  }
+}
+
+// True if it has the key values that `before` had for the records that are still there, and no
+// others.
+spec fn Ordering.keeps_values_of(self, before: Ordering<T>) -> Bool {
+  every key in 0..@keys.size {
+    every index: Int {
+      @has_value(key, index) == (before.has_value(key, index) and @record_of(index) is not none)
+    }
+  }
+}
+
+spec fn Ordering.has_value(self, key: Int, index: Int) -> Bool {
+  0 <= key < @keys.size
+    and @indexes.find(index) is some(row)
+    and row < @records.size
+    and @keys[key].column.sources.has(row)
+}
+
+// Empties the rows at these positions, and returns their records.
+fn Ordering.vacate(edit self, positions: [Int]) -> List<T> {
+  proved require every position in positions { 0 <= position < @size() }
   spec leaving = positions.map(position => (old @rows)[position])
-  claim identical(result, positions.map(position => (old self).at(position)))
+  claim result.size == positions.size and leaving.all_distinct(row => row)
+  claim every at, record in result {
+    identical(some(record), record_in(old @records, leaving[at]))
+  }
+
+  claim @indexes == old @indexes and @records.size == old @records.size
+  claim @rows.size == old @rows.size - positions.size
   claim every row: Row {
     identical(
       record_in(@records, row),
@@ -377,7 +467,7 @@ pub fn Ordering.remove_all(edit self, positions: [Int]) -> ignorable List<T> {
     )
   }
 
-  claim identical(chain_of(@keys), chain_of(old @keys)) and names_of(@keys) == names_of(old @keys)
+  claim @has_keys_of(old self)
   claim every index, key in @keys {
     drops_rows(key.column.sources, (old @keys)[index].column.sources, leaving)
   }
@@ -401,11 +491,31 @@ fn in_order(positions: [Int], _size: Size) -> List<Int> {
   sorted
 }
 
+// Drops the empty rows, and numbers the others again in the same order.
+fn Ordering.compact(edit self) {
+  claim @has_keys_of(old self) and @drops(old self, []) and @keeps_values_of(old self)
+
+  var kept = List<Row>(), new_rows = List<Row>()
+  for row, record in @records {
+    new_rows.push(kept.size)
+    if record is not none { kept.push(row) }
+  }
+
+  @indexes.renumber(kept, @records.size)
+  for edit key in @keys { key.column.renumber(kept) }
+  @rows = @rows.map(row => new_rows[row])
+  @records.retain(record => record is not none)
+  @records.shrink_to_fit()
+  @is_tied.shrink_to_fit()
+}
+
 // Puts a record in place of the one at a position, and returns the position where the keys now put
 // it. It takes over the old one's input index, and stands by that among any that it ties with.
 pub fn Ordering.replace(edit self, position: Int, take record: T) -> ignorable Int {
   require 0 <= position < @size()
   claim 0 <= result < @size() and @input_index(result) == (old self).input_index(position)
+  claim identical(@at(result), record)
+  claim @has_keys_of(old self) and @renews(old self, [position])
 
   @replace_all([(position, record)])[0]
 }
@@ -414,8 +524,8 @@ pub fn Ordering.replace(edit self, position: Int, take record: T) -> ignorable I
 // order asked. It panics if a position is given twice. Keys are computed as for an insert.
 pub fn Ordering.replace_all(edit self, take changes: List<(Int, T)>) -> ignorable List<Int> {
   require changes.all(change => 0 <= change.0 < @size())
-  claim identical(chain_of(@keys), chain_of(old @keys)) and names_of(@keys) == names_of(old @keys)
-  claim @size() == (old self).size() and result.size == old changes.size
+  claim @has_keys_of(old self)
+  claim @renews(old self, (old changes).map(change => change.0)) and result.size == old changes.size
   claim every at, position in result {
     0 <= position < @size()
       and @input_index(position) == (old self).input_index((old changes)[at].0)
@@ -429,8 +539,27 @@ pub fn Ordering.replace_all(edit self, take changes: List<(Int, T)>) -> ignorabl
   for (_, record) in take changes { records.push(record) }
 
   // All the old records go first, so that none of them can cause a key to be computed.
-  _ = @remove_all(positions)
+  _ = @vacate(positions)
   positions_of(@admit(rows, records), rows)
+}
+
+// True if it has the records and key values that `before` had, except at these positions, and has
+// gained just the values that it then lacked for tied records.
+spec fn Ordering.renews(self, before: Ordering<T>, positions: [Int]) -> Bool {
+  @size() == before.size()
+    and @next_index() == before.next_index()
+    and @keys.size == before.keys.size
+    and (every index: Int {
+      before.is_at(index, positions) or identical(@record_of(index), before.record_of(index))
+    })
+    and every index, key in @keys {
+      every row in 0..@records.size {
+        stays = before.keys[index].column.sources.has(row)
+          and not before.is_at(@indexes.at(row), positions)
+        key.column.sources.has(row)
+          == (stays or ranks_by(chain_of(@keys)[..index], @records).is_tied(row))
+      }
+    }
 }
 
 pub fn Ordering.size(self) -> Size { @rows.size }
@@ -442,7 +571,7 @@ pub fn Ordering.sorted<T: Copy>(self) -> List<T> {
     @records.filter(held => held is not none),
   )
   claim every position, record in result {
-    identical(record, @at(position)) and identical(some(record), @records[@input_index(position)])
+    identical(record, @at(position)) and identical(some(record), @record_of(@input_index(position)))
   }
 
   claim every b in 0..result.size {
@@ -466,21 +595,22 @@ pub fn Ordering.at(self, position: Int) -> read T {
   @records[@rows[position]] else panic("a row that has a position holds a record")
 }
 
-// Says which of the records that were given is at a position.
+// Says which of the records that were given is at a position. A record keeps its index for life.
 pub fn Ordering.input_index(self, position: Int) -> Int {
   require 0 <= position < @size()
 
-  @rows[position]
+  @indexes.index_of(@rows[position])
 }
 
-// Returns the position that the record with an input index is now at, or none if there's no such
-// record. No key is computed.
+// Returns the position that the record with an input index is now at, or none if it was removed
+// or the index was never given out. No key is computed.
 pub fn Ordering.find(self, index: Int) -> Int? {
   claim (result is not none) == (record_in(@records, index) is not none)
   claim if result is some(position) { 0 <= position < @size() and @input_index(position) == index }
 
-  if not (0 <= index < @records.size) or @records[index] is none { return none }
-  @rows.partition_point(other => @precedes(other, index))
+  row = try @indexes.row_of(index)
+  if row >= @records.size or @records[row] is none { return none }
+  @rows.partition_point(other => @precedes(other, row))
 }
 
 // True if row a is at an earlier position than row b.

@@ -50,3 +50,22 @@ test "no call that's about a few rows costs much more in a long table" {
   short = costs(1000, widths)
   for index, cost in costs(1_000_000, widths) { expect cost <= 2 * short[index] }
 }
+
+// Returns what it costs to copy a table of 1,000 rows, and to give it a key, once it has lost all
+// the others of `count` rows.
+fn costs_after_losing(count: Size) -> List<Int> {
+  numbers = List.filled_by(count, number => number)
+  var ordering = Ordering(numbers), copies = List<Ordering<Int>>()
+  ordering.then_by("bucket", bucket(_, count))
+  _ = ordering.remove_all(numbers.filter(number => number % (count / 1000) != 0))
+  expect ordering.size() == 1000
+  [
+    sim.bytes_allocated(() => copies.push(ordering)),
+    sim.bytes_allocated(() => ordering.then_by("number", itself)),
+  ]
+}
+
+test "a small table costs about the same however many rows have passed through it" {
+  fresh = costs_after_losing(1000)
+  for index, cost in costs_after_losing(200_000) { expect cost <= 2 * fresh[index] }
+}
