@@ -399,6 +399,7 @@ pub fn Ordering.remove(edit self, position: Int) -> ignorable T {
 
 // Takes out the records at some positions, which may be in any order, and returns them in that
 // order. It panics if a position is given twice. No key is computed.
+// allow(slow-guard): it goes through the positions anyway
 pub fn Ordering.remove_all(edit self, positions: [Int]) -> ignorable List<T> {
   require positions.all(position => 0 <= position < @size())
   claim result.size == positions.size
@@ -522,6 +523,7 @@ pub fn Ordering.replace(edit self, position: Int, take record: T) -> ignorable I
 
 // Replaces the record at each position, all in one change, and returns the new positions in the
 // order asked. It panics if a position is given twice. Keys are computed as for an insert.
+// allow(slow-guard): it goes through the changes anyway
 pub fn Ordering.replace_all(edit self, take changes: List<(Int, T)>) -> ignorable List<Int> {
   require changes.all(change => 0 <= change.0 < @size())
   claim @has_keys_of(old self)
