@@ -7,7 +7,8 @@
 
 import ./cache { Cache, Row }
 import ./criterion { Criterion, compare_by }
-import ./ranks { Ranks, Refinement, ranks_by, record_in }
+import ./ranks { Ranks, Refinement, compare_in, next_key_decides, ranks_by, record_in }
+import ./removal { are_emptied, picks, rise_below }
 import ./rule { Comparison, Rule, answer }
 
 pub type Column<T> {
@@ -209,6 +210,75 @@ pub proof fn filled_column_breaks_ties<T>(
     coarse: ranks_by(earlier, records),
     fine: ranks_by(earlier + [column.criterion], records),
   })
+
+  coarse = ranks_by(earlier, records)
+  fine = ranks_by(earlier + [column.criterion], records)
+  prove every a in 0..records.size {
+    every b in 0..records.size {
+      if coarse.has(a) and coarse.has(b) and coarse.at(a) < coarse.at(b) { fine.at(a) < fine.at(b) }
+    }
+  } by {
+    next_key_decides(earlier, column.criterion, records, a, b)
+  }
+
+  prove every a in 0..records.size {
+    every b in 0..records.size {
+      if coarse.ties(a, b) {
+        column.verdict(a, b) == fine.compare(a, b) and column.verdict(a, a) == :tied
+      }
+    }
+  } by {
+    prove coarse.is_tied(a) and coarse.is_tied(b)
+    next_key_decides(earlier, column.criterion, records, a, b)
+  }
+}
+
+// Taking records away makes no new ties, so the column still has each value that's needed.
+pub proof fn forgetting_leaves_enough<T>(
+  column: Column<T>,
+  before: Column<T>,
+  earlier: [Criterion<T>],
+  records: [T?],
+  old_records: [T?],
+  rows: [Row],
+) {
+  require before.is_filled_for(old_records, ranks_by(earlier, old_records))
+  require drops_rows(column.sources, before.sources, rows), are_emptied(records, old_records, rows)
+  claim column.is_filled_for(records, ranks_by(earlier, records))
+
+  prove every row: Row {
+    if ranks_by(earlier, records).is_tied(row) { ranks_by(earlier, old_records).is_tied(row) }
+  } by {
+    other = ranks_by(earlier, records).partner(row)
+    prove ranks_by(earlier, records).compare(row, other)
+      == compare_in(earlier, old_records, row, other)
+    prove ranks_by(earlier, old_records).ties(row, other)
+  }
+}
+
+pub proof fn renumbering_leaves_enough<T>(
+  column: Column<T>,
+  before: Column<T>,
+  earlier: [Criterion<T>],
+  records: [T?],
+  old_records: [T?],
+  rows: [Row],
+) {
+  require before.is_filled_for(old_records, ranks_by(earlier, old_records))
+  require moves_rows(column.sources, before.sources, rows)
+  require picks(records, old_records, rows), rise_below(rows, old_records.size)
+  claim column.is_filled_for(records, ranks_by(earlier, records))
+
+  prove every row: Row {
+    if ranks_by(earlier, records).is_tied(row) {
+      0 <= row < rows.size and ranks_by(earlier, old_records).is_tied(rows[row])
+    }
+  } by {
+    other = ranks_by(earlier, records).partner(row)
+    prove ranks_by(earlier, records).compare(row, other)
+      == compare_in(earlier, old_records, rows[row], rows[other])
+    prove ranks_by(earlier, old_records).ties(rows[row], rows[other])
+  }
 }
 
 fn hide<T, K: Ordered + Copy + Owned>(take typed: Typed<T, K>) -> Column<T> {

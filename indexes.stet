@@ -60,3 +60,23 @@ internal fn Indexes.renumber(edit self, rows: [Row], count: Size) {
 
   self = Indexes { kept: rows.map(row => @index_of(row)), dropped: @dropped + count - rows.size }
 }
+
+// After `renumber`, an input index leads to the same row by its new number, unless that was
+// dropped.
+pub proof fn indexes_follow_rows(
+  after: Indexes,
+  before: Indexes,
+  rows: [Row],
+  count: Int,
+  index: Int,
+) {
+  require rise_below(rows, count)
+  require every at, row in rows { after.at(at) == before.at(row) }
+  require after.counts_on_from(rows.size), before.counts_on_from(count)
+  require after.at(rows.size) == before.at(count)
+  claim if after.find(index) is some(at) and at < rows.size {
+    before.find(index) == rows[at]
+  } else {
+    every row in rows { before.find(index) != row }
+  }
+}

@@ -52,7 +52,16 @@ internal fn positions_of(places: [Place], rows: [Row]) -> List<Int> {
   }
 
   var positions = Map<Row, Int>()
-  for earlier, place in places { positions[place.row] = place.gap + earlier }
+  for earlier, place in places {
+    invariant every row: Row {
+      if positions.get(row) is some(position) {
+        any at in 0..earlier { places[at].row == row and places[at].gap + at == position }
+      }
+    }
+
+    positions[place.row] = place.gap + earlier
+  }
+
   rows.map(row => positions[row])
 }
 
@@ -180,7 +189,7 @@ proof fn merged_row_is_in_place<T>(
   follows_new = earlier > 0 and places[earlier - 1].gap == gap
   prove gap_at(places, earlier - 1, sorted.size) <= gap <= gap_at(places, earlier, sorted.size)
   prove rows[at] == if is_new { places[earlier].row } else { sorted[gap] }
-  prove is_tied[at] == if is_new { places[earlier].is_tied } else { was_tied[gap] }
+  prove is_tied[at] == if is_new { places[earlier].is_tied } else { marked[gap] }
   prove at == 0
     or rows[at - 1] == if follows_new { places[earlier - 1].row } else { sorted[gap - 1] }
 }

@@ -7,16 +7,23 @@
 pub module
 
 import ./cache { Row }
-import ./column { Column, drops_rows, filled_column_breaks_ties }
+import ./column {
+  Column, drops_rows, filled_column_breaks_ties, forgetting_leaves_enough, moves_rows,
+  renumbering_leaves_enough,
+}
 import ./criterion { Criterion, compare_by }
-import ./indexes { Indexes }
+import ./indexes { Indexes, indexes_follow_rows }
 import ./merge { merge_rows, positions_from, positions_of }
 import ./placement { Place, Placement }
 import ./ranks {
   Ranks, Refinement, compare_in, first_keys_decide, first_keys_keep_order, more_records_keep_ranks,
-  neighbors_give_order, ranks_by, record_in, ties_are_neighbors,
+  neighbors_give_order, no_keys_tie_all, ranks_by, record_in, rows_hold_every_record,
+  ties_are_neighbors,
 }
-import ./removal { remove_rows, rise_below }
+import ./removal {
+  are_emptied, drop_empty_rows, emptying_keeps_order, picks, remove_rows, renumbering_keeps_order,
+  rise_below, take_records,
+}
 import ./rule { Comparison, Rule }
 
 pub type Direction = rule.Direction
@@ -46,11 +53,15 @@ pub type Ordering<T> {
   claim ranks_by(chain_of(@keys), @records).orders(@rows)
   claim ranks_by(chain_of(@keys), @records).marks_ties(@rows, @is_tied)
   // Each key has a value for the records that the earlier keys leave tied, and none that has gone.
-  claim every index, key in @keys {
-    key.column.is_filled_for(@records, ranks_by(chain_of(@keys)[..index], @records))
-  }
+  claim are_filled(@keys, @records)
 
 type NamedKey<T> { name: Text, column: Column<T> }
+
+spec fn are_filled<T>(keys: [NamedKey<T>], records: [T?]) -> Bool {
+  every index, key in keys {
+    key.column.is_filled_for(records, ranks_by(chain_of(keys)[..index], records))
+  }
+}
 
 spec fn chain_of<T>(keys: [NamedKey<T>]) -> [Criterion<T>] { keys.map(key => key.column.criterion) }
 
@@ -65,8 +76,10 @@ internal spec fn Ordering.record_of(self, index: Int) -> T? {
 internal spec fn Ordering.next_index(self) -> Int { @indexes.at(@records.size) }
 
 // True if the two have the same keys, by the same names.
-spec fn Ordering.has_keys_of(self, other: Ordering<T>) -> Bool {
-  identical(chain_of(@keys), chain_of(other.keys)) and names_of(@keys) == names_of(other.keys)
+spec fn Ordering.has_keys_of(self, other: Ordering<T>) -> Bool { are_same_keys(@keys, other.keys) }
+
+spec fn are_same_keys<T>(a: [NamedKey<T>], b: [NamedKey<T>]) -> Bool {
+  identical(chain_of(a), chain_of(b)) and names_of(a) == names_of(b)
 }
 
 spec fn names_of<T>(keys: [NamedKey<T>]) -> [Text] { keys.map(key => key.name) }
@@ -169,7 +182,7 @@ fn Ordering.refine(edit self, take name: Text, take column: Column<T>) {
   }
 
   ties = @ties()
-  column.fill(@records, @tied_rows())
+  @fill_for_ties(edit column)
   proof filled_column_breaks_ties(column, chain, @records)
 
   for done, tie in ties {
@@ -211,6 +224,25 @@ fn Ordering.refine(edit self, take name: Text, take column: Column<T>) {
   @keys.push(NamedKey { name, column })
   prove identical(chain_of(@keys), chain + [criterion])
   prove every index in 0..@keys.size { identical(chain_of(@keys)[..index], chain[..index]) }
+  prove identical(chain_of(@keys)[..@keys.size - 1], chain)
+}
+
+// Computes a new key for the records that are still tied.
+fn Ordering.fill_for_ties(self, edit column: Column<T>) {
+  spec ranks = ranks_by(chain_of(@keys), @records)
+  proved require column.sources.is_empty()
+  claim identical(column.criterion, (old column).criterion)
+    and column.is_filled_for(@records, ranks)
+  claim every row: Row { column.sources.has(row) == ranks.is_tied(row) }
+
+  rows = @tied_rows()
+  prove every row in rows { record_in(@records, row) is not none }
+  column.fill(@records, rows)
+  prove every row: Row {
+    identical(column.sources.get(row), if rows.has(row) { record_in(@records, row) } else { none })
+  }
+
+  prove every row: Row { column.sources.has(row) == rows.has(row) }
 }
 
 fn Ordering.tied_rows(self) -> List<Row> {
@@ -338,6 +370,7 @@ fn Ordering.admit(edit self, rows: [Row], take records: List<T>) -> List<Place> 
   var placement = Placement(@rows.size, rows.sorted())
 
   // Before the first key, everything ties, so the placement's one group is right.
+  proof no_keys_tie_all(chain[..0], @records)
   prove placement.is_right(@rows, ranks_by(chain[..0], @records))
 
   for done, edit key in @keys {
@@ -459,25 +492,66 @@ fn Ordering.vacate(edit self, positions: [Int]) -> List<T> {
     identical(some(record), record_in(old @records, leaving[at]))
   }
 
-  claim @indexes == old @indexes and @records.size == old @records.size
-  claim @rows.size == old @rows.size - positions.size
-  claim every row: Row {
-    identical(
-      record_in(@records, row),
-      if leaving.has(row) { none } else { record_in(old @records, row) },
-    )
-  }
-
-  claim @has_keys_of(old self)
+  claim @indexes == old @indexes and @rows.size == old @rows.size - positions.size
+  claim are_emptied(@records, old @records, leaving) and @has_keys_of(old self)
   claim every index, key in @keys {
     drops_rows(key.column.sources, (old @keys)[index].column.sources, leaving)
   }
 
   gone = in_order(positions, @size())
   rows = positions.map(position => @rows[position])
-  remove_rows<T>(edit @rows, edit @is_tied, gone, proof_only(ranks_by(chain_of(@keys), @records)))
-  for edit key in @keys { key.column.forget(rows) }
-  rows.map(row => @records[row].take() else panic("a row that has a position holds a record"))
+  spec chain = chain_of(@keys)
+  proof positions_name_rows(ranks_by(chain, @records), @rows, positions, gone, rows)
+  remove_rows<T>(edit @rows, edit @is_tied, gone, proof_only(ranks_by(chain, @records)))
+  removed = take_records(edit @records, rows)
+  proof emptying_keeps_order(chain, @records, old @records, rows, @rows, old @rows, @is_tied)
+  forget_values(edit @keys, rows, proof_only(@records), proof_only(old @records))
+  removed
+}
+
+proof fn positions_name_rows<T>(
+  ranks: Ranks<T>,
+  sorted: [Row],
+  positions: [Int],
+  gone: [Int],
+  rows: [Row],
+) {
+  require ranks.orders(sorted), picks(rows, sorted, positions)
+  require is_permutation(gone, positions), rise_below(gone, sorted.size)
+  claim rows.all_distinct(row => row)
+  claim every at, row in sorted { rows.has(row) == gone.has(at) }
+
+  permutation_distinct(gone, positions, position => position)
+}
+
+// Drops each key's values for the rows that have been emptied.
+fn forget_values<T>(
+  edit keys: [NamedKey<T>],
+  rows: [Row],
+  records: ProofOnly<List<T?>>,
+  old_records: ProofOnly<List<T?>>,
+) {
+  proved require are_filled(keys, old_records), are_emptied(records, old_records, rows)
+  claim are_filled(keys, records) and are_same_keys(keys, old keys)
+  claim every index, key in keys {
+    drops_rows(key.column.sources, (old keys)[index].column.sources, rows)
+  }
+
+  for edit key in keys { key.column.forget(rows) }
+  prove identical(chain_of(keys), chain_of(old keys))
+  prove every index, key in keys {
+    key.column.is_filled_for(records, ranks_by(chain_of(keys)[..index], records))
+  } by {
+    earlier = chain_of(keys)[..index]
+    forgetting_leaves_enough(
+      key.column,
+      (old keys)[index].column,
+      earlier,
+      records,
+      old_records,
+      rows,
+    )
+  }
 }
 
 fn in_order(positions: [Int], _size: Size) -> List<Int> {
@@ -496,18 +570,62 @@ fn in_order(positions: [Int], _size: Size) -> List<Int> {
 fn Ordering.compact(edit self) {
   claim @has_keys_of(old self) and @drops(old self, []) and @keeps_values_of(old self)
 
-  var kept = List<Row>(), new_rows = List<Row>()
-  for row, record in @records {
-    new_rows.push(kept.size)
-    if record is not none { kept.push(row) }
+  count = @records.size
+  kept = drop_empty_rows(edit @records, edit @rows)
+  @is_tied.shrink_to_fit()
+  proof renumbering_keeps_order(
+    chain_of(@keys),
+    @records,
+    old @records,
+    kept,
+    @rows,
+    old @rows,
+    @is_tied,
+  )
+  @indexes.renumber(kept, count)
+  renumber_values(edit @keys, kept, proof_only(@records), proof_only(old @records))
+  prove every index: Int { identical(@record_of(index), (old self).record_of(index)) } by {
+    indexes_follow_rows(@indexes, old @indexes, kept, count, index)
   }
 
-  @indexes.renumber(kept, @records.size)
-  for edit key in @keys { key.column.renumber(kept) }
-  @rows = @rows.map(row => new_rows[row])
-  @records.retain(record => record is not none)
-  @records.shrink_to_fit()
-  @is_tied.shrink_to_fit()
+  prove every key in 0..@keys.size {
+    every index: Int {
+      @has_value(key, index) == ((old self).has_value(key, index) and @record_of(index) is not none)
+    }
+  } by {
+    indexes_follow_rows(@indexes, old @indexes, kept, count, index)
+  }
+}
+
+// Keeps each key's values for just these rows, which are numbered again from 0.
+fn renumber_values<T>(
+  edit keys: [NamedKey<T>],
+  rows: [Row],
+  records: ProofOnly<List<T?>>,
+  old_records: ProofOnly<List<T?>>,
+) {
+  proved require are_filled(keys, old_records)
+  proved require picks(records, old_records, rows), rise_below(rows, old_records.size)
+  claim are_filled(keys, records) and are_same_keys(keys, old keys)
+  claim every index, key in keys {
+    moves_rows(key.column.sources, (old keys)[index].column.sources, rows)
+  }
+
+  for edit key in keys { key.column.renumber(rows) }
+  prove identical(chain_of(keys), chain_of(old keys))
+  prove every index, key in keys {
+    key.column.is_filled_for(records, ranks_by(chain_of(keys)[..index], records))
+  } by {
+    earlier = chain_of(keys)[..index]
+    renumbering_leaves_enough(
+      key.column,
+      (old keys)[index].column,
+      earlier,
+      records,
+      old_records,
+      rows,
+    )
+  }
 }
 
 // Puts a record in place of the one at a position, and returns the position where the keys now put
@@ -539,10 +657,52 @@ pub fn Ordering.replace_all(edit self, take changes: List<(Int, T)>) -> ignorabl
   rows = positions.map(position => @rows[position])
   var records = List<T>()
   for (_, record) in take changes { records.push(record) }
+  spec arrivals = records
+  prove identical(arrivals, (old changes).map(change => change.1))
 
   // All the old records go first, so that none of them can cause a key to be computed.
   _ = @vacate(positions)
-  positions_of(@admit(rows, records), rows)
+  spec vacated = self
+  moved_to = positions_of(@admit(rows, records), rows)
+  prove every at, position in moved_to { @rows.get(position) == rows[at] }
+  prove every at, row in rows {
+    identical(record_in(@records, row), some((old changes)[at].1))
+  }
+
+  proof refilling_renews(self, vacated, old self, positions, rows, arrivals)
+  moved_to
+}
+
+// Emptying some rows and then filling them again is the change that `renews` describes.
+proof fn refilling_renews<T>(
+  after: Ordering<T>,
+  vacated: Ordering<T>,
+  before: Ordering<T>,
+  positions: [Int],
+  rows: [Row],
+  records: [T],
+) {
+  require picks(rows, before.rows, positions)
+  require are_emptied(vacated.records, before.records, rows), vacated.has_keys_of(before)
+  require every index, key in vacated.keys {
+    drops_rows(key.column.sources, before.keys[index].column.sources, rows)
+  }
+
+  require are_stored(after.records, vacated.records, rows, records), after.has_keys_of(vacated)
+  require stay_lazy(after.keys, vacated.keys, after.records)
+  require after.indexes == before.indexes, after.size() == before.size()
+  claim after.renews(before, positions)
+
+  prove every row in 0..after.records.size {
+    before.is_at(after.indexes.at(row), positions) == rows.has(row)
+  } by {
+    prove every other in rows { before.indexes.find(before.indexes.at(other)) == other }
+    prove before.indexes.find(before.indexes.at(row)) == row
+  }
+
+  prove every index: Int {
+    before.is_at(index, positions) or identical(after.record_of(index), before.record_of(index))
+  }
 }
 
 // True if it has the records and key values that `before` had, except at these positions, and has
@@ -587,7 +747,10 @@ pub fn Ordering.sorted<T: Copy>(self) -> List<T> {
   }
 
   proof positions_follow_keys(self)
-  List.filled_by(@size(), position => @at(position))
+  proof rows_hold_every_record(ranks_by(chain_of(@keys), @records), @rows)
+  sorted: List<T> = List.filled_by(@size(), position => @at(position))
+  prove identical(sorted.map(record => some(record)), @rows.map(row => record_in(@records, row)))
+  sorted
 }
 
 // Returns the record at a position, without copying it.
@@ -607,12 +770,17 @@ pub fn Ordering.input_index(self, position: Int) -> Int {
 // Returns the position that the record with an input index is now at, or none if it was removed
 // or the index was never given out. No key is computed.
 pub fn Ordering.find(self, index: Int) -> Int? {
-  claim (result is not none) == (record_in(@records, index) is not none)
+  claim (result is not none) == (@record_of(index) is not none)
   claim if result is some(position) { 0 <= position < @size() and @input_index(position) == index }
 
   row = try @indexes.row_of(index)
   if row >= @records.size or @records[row] is none { return none }
-  @rows.partition_point(other => @precedes(other, row))
+  spec ranks = ranks_by(chain_of(@keys), @records)
+  position = @rows.partition_point(other => @precedes(other, row))
+  prove position == 0 or ranks.precedes(@rows[position - 1], row)
+  prove position == @rows.size or not ranks.precedes(@rows[position], row)
+  prove @rows.get(position) == row
+  position
 }
 
 // True if row a is at an earlier position than row b.

@@ -106,7 +106,7 @@ internal fn Placement.apply<T>(
 ) {
   spec coarse = ranks_by(earlier, records)
   spec fine = ranks_by(earlier + [(old column).criterion], records)
-  proved require earlier.size <= Size.max_items()
+  proved require earlier.size <= Size.max_items(), sorted.all_distinct(row => row)
   proved require ranks_by(earlier, old_records).has_just(sorted), extends(records, old_records)
   proved require @is_right(sorted, coarse), @has_every_row(sorted, coarse), fine.rise(sorted)
   proved require column.is_filled_for(old_records, ranks_by(earlier, old_records))
@@ -125,6 +125,7 @@ internal fn Placement.apply<T>(
 // it computed then, but one that stood alone may need it now that a new row has joined it.
 fn Placement.rows_to_fill<T>(self, sorted: [Row], ranks: ProofOnly<Ranks<T>>) -> List<Row> {
   proved require @is_right(sorted, ranks), @has_every_row(sorted, ranks)
+  proved require sorted.all_distinct(row => row)
   claim every row in result { ranks.is_tied(row) }
   claim every row in 0..ranks.size() {
     if ranks.is_tied(row) { result.has(row) or ranks.is_tied_among(row, sorted) }
@@ -190,7 +191,7 @@ proof fn newly_tied_row_is_needed<T>(
   row: Row,
 ) {
   require placement.is_right(sorted, ranks), placement.has_every_row(sorted, ranks)
-  require ranks.is_tied(row), not ranks.is_tied_among(row, sorted)
+  require sorted.all_distinct(it => it), ranks.is_tied(row), not ranks.is_tied_among(row, sorted)
   claim any group in placement.groups { group.needs(row, placement.arrivals, sorted) }
 
   // Either this row or one that it ties with is an arrival, and that one's group has them both.

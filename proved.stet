@@ -6,7 +6,7 @@
 
 import ./criterion { compare_by }
 import ./multisort { Direction, Missing, Ordering }
-import ./rule { Rule }
+import ./rule { Rule, comparable }
 
 pub data Sample { number: Int?, text: Text }
 
@@ -105,7 +105,25 @@ pub fn sort_floats(take readings: List<F64>, direction: Direction, missing: Miss
 
   var ordering = Ordering(readings)
   ordering.then_by("reading", itself, direction, missing)
-  ordering.sorted()
+  spec chain = ordering.chain()
+  prove every a: F64 {
+    every b: F64 {
+      compare_by(chain, a, b)
+        == Rule { direction, missing }.compare(comparable(some(a)), comparable(some(b)))
+    }
+  } by {
+    prove chain.size == 1
+    unfold compare_by(chain, a, b) 2
+  }
+
+  sorted = ordering.sorted()
+  spec held = (old readings).map(reading => some(reading))
+  proof filter_all(held, reading => reading is not none)
+  prove is_permutation(sorted.map(reading => some(reading)), held)
+  proof permutation_map(sorted.map(reading => some(reading)), held, reading => reading else 0.0)
+  prove identical(held.map(reading => reading else 0.0), old readings)
+  prove identical(sorted.map(reading => some(reading)).map(reading => reading else 0.0), sorted)
+  sorted
 }
 
 // A sort is only right, and only stable, if its comparisons never contradict each other.

@@ -127,6 +127,46 @@ pub proof fn ties_are_neighbors<T>(ranks: Ranks<T>, rows: [Row], is_tied: [Bool]
   claim ranks.is_tied(rows[at]) == (is_tied[at] or (at + 1 < rows.size and is_tied[at + 1]))
 }
 
+// The rows that hold a record, in input order.
+pub spec fn held_rows<T>(records: [T?]) -> [Row] {
+  claim identical(
+    result.map(row => record_in(records, row)),
+    records.filter(held => held is not none),
+  )
+  claim every row in result { record_in(records, row) is not none }
+  claim every row, held in records { held is none or result.has(row) }
+  claim every later, row in result {
+    every earlier in 0..later { result[earlier] < row }
+  }
+
+  if records.size == 0 { return [] }
+  last = records.size - 1
+  held_rows(records[..last]) + if records[last] is none { [] } else { [last] }
+}
+
+pub proof fn rows_hold_every_record<T>(ranks: Ranks<T>, rows: [Row]) {
+  require ranks.has_just(rows), ranks.orders(rows)
+  claim is_permutation(rows, held_rows(ranks.records))
+  claim is_permutation(
+    rows.map(row => record_in(ranks.records, row)),
+    ranks.records.filter(held => held is not none),
+  )
+
+  held = held_rows(ranks.records)
+  prove rows.all_distinct(row => row) and held.all_distinct(row => row)
+  prove every row in rows + held { rows.count_of(row) == held.count_of(row) } by {
+    counted_once(rows, row)
+    counted_once(held, row)
+  }
+
+  permutation_map(rows, held, row => record_in(ranks.records, row))
+}
+
+proof fn counted_once(rows: [Row], row: Row) {
+  require rows.all_distinct(it => it)
+  claim rows.count_of(row) == if rows.has(row) { 1 } else { 0 }
+}
+
 // A record's rank is the number of records that the chain puts before it.
 pub spec fn ranks_by<T>(chain: [Criterion<T>], records: [T?]) -> Ranks<T> {
   opaque
@@ -191,6 +231,35 @@ pub proof fn first_keys_keep_order<T>(
   } by {
     first_keys_decide(chain, count, first, rows[earlier], rows[later])
   }
+}
+
+pub proof fn no_keys_tie_all<T>(chain: [Criterion<T>], records: [T?]) {
+  spec ranks = ranks_by(chain, records)
+
+  require chain.is_empty()
+
+  claim every a in 0..records.size {
+    every b in 0..records.size {
+      if ranks.has(a) and ranks.has(b) { ranks.at(a) == ranks.at(b) }
+    }
+  }
+}
+
+// One more key decides between two records just if the earlier ones tie them.
+pub proof fn next_key_decides<T>(
+  earlier: [Criterion<T>],
+  next: Criterion<T>,
+  records: [T?],
+  a: Row,
+  b: Row,
+) {
+  spec was = ranks_by(earlier, records).compare(a, b)
+  claim if record_in(records, a) is some(x) and record_in(records, b) is some(y) {
+    ranks_by(earlier + [next], records).compare(a, b)
+      == if was == :tied { next.compare(x, y) } else { was }
+  }
+
+  prove identical((earlier + [next])[..earlier.size], earlier)
 }
 
 // `later_keys_never_overrule`, for the records in two rows.
