@@ -72,6 +72,11 @@ internal spec fn Ordering.record_of(self, index: Int) -> T? {
   record_in(@records, try @indexes.find(index))
 }
 
+// What `input_index` returns.
+internal spec fn Ordering.index_at(self, position: Int) -> Int {
+  @indexes.at(@rows.get(position) else -1)
+}
+
 // The input index that the next inserted record will get. No record has had it, or any later one.
 internal spec fn Ordering.next_index(self) -> Int { @indexes.at(@records.size) }
 
@@ -316,7 +321,7 @@ pub fn Ordering.insert(edit self, take record: T) -> ignorable Int {
   claim @has_keys_of(old self)
   claim stay_lazy(@keys, old @keys, @records)
   claim @adds(old self, [record])
-  claim 0 <= result < @size() and @input_index(result) == (old self).next_index()
+  claim 0 <= result < @size() and @index_at(result) == (old self).next_index()
 
   @insert_all([record])[0]
 }
@@ -330,7 +335,7 @@ pub fn Ordering.insert_all(edit self, take records: List<T>) -> ignorable List<I
   claim stay_lazy(@keys, old @keys, @records)
   claim @adds(old self, old records) and result.size == old records.size
   claim every index, position in result {
-    0 <= position < @size() and @input_index(position) == (old self).next_index() + index
+    0 <= position < @size() and @index_at(position) == (old self).next_index() + index
   }
 
   if records.is_empty() { return [] }
@@ -461,9 +466,7 @@ spec fn Ordering.drops(self, before: Ordering<T>, positions: [Int]) -> Bool {
 
 // True if the record with an input index is at one of these positions.
 spec fn Ordering.is_at(self, index: Int, positions: [Int]) -> Bool {
-  any position in positions {
-    0 <= position < @rows.size and @indexes.at(@rows[position]) == index
-  }
+  any position in positions { 0 <= position < @size() and @index_at(position) == index }
 }
 
 // True if it has the key values that `before` had for the records that are still there, and no
@@ -632,7 +635,7 @@ fn renumber_values<T>(
 // it. It takes over the old one's input index, and stands by that among any that it ties with.
 pub fn Ordering.replace(edit self, position: Int, take record: T) -> ignorable Int {
   require 0 <= position < @size()
-  claim 0 <= result < @size() and @input_index(result) == (old self).input_index(position)
+  claim 0 <= result < @size() and @index_at(result) == (old self).index_at(position)
   claim identical(@at(result), record)
   claim @has_keys_of(old self) and @renews(old self, [position])
 
@@ -648,7 +651,7 @@ pub fn Ordering.replace_all(edit self, take changes: List<(Int, T)>) -> ignorabl
   claim @renews(old self, (old changes).map(change => change.0)) and result.size == old changes.size
   claim every at, position in result {
     0 <= position < @size()
-      and @input_index(position) == (old self).input_index((old changes)[at].0)
+      and @index_at(position) == (old self).index_at((old changes)[at].0)
       and identical(@at(position), (old changes)[at].1)
   }
 
@@ -733,14 +736,14 @@ pub fn Ordering.sorted<T: Copy>(self) -> List<T> {
     @records.filter(held => held is not none),
   )
   claim every position, record in result {
-    identical(record, @at(position)) and identical(some(record), @record_of(@input_index(position)))
+    identical(record, @at(position)) and identical(some(record), @record_of(@index_at(position)))
   }
 
   claim every b in 0..result.size {
     every a in 0..b {
       match compare_by(chain_of(@keys), result[a], result[b]) {
         :before => true
-        :tied => @input_index(a) < @input_index(b)
+        :tied => @index_at(a) < @index_at(b)
         :after => false
       }
     }
@@ -763,6 +766,7 @@ pub fn Ordering.at(self, position: Int) -> read T {
 // Says which of the records that were given is at a position. A record keeps its index for life.
 pub fn Ordering.input_index(self, position: Int) -> Int {
   require 0 <= position < @size()
+  claim result == @index_at(position)
 
   @indexes.index_of(@rows[position])
 }
@@ -771,7 +775,7 @@ pub fn Ordering.input_index(self, position: Int) -> Int {
 // or the index was never given out. No key is computed.
 pub fn Ordering.find(self, index: Int) -> Int? {
   claim (result is not none) == (@record_of(index) is not none)
-  claim if result is some(position) { 0 <= position < @size() and @input_index(position) == index }
+  claim if result is some(position) { 0 <= position < @size() and @index_at(position) == index }
 
   row = try @indexes.row_of(index)
   if row >= @records.size or @records[row] is none { return none }
@@ -919,7 +923,7 @@ internal proof fn positions_follow_keys<T>(ordering: Ordering<T>) {
     every a in 0..b {
       match compare_by(chain_of(ordering.keys), ordering.at(a), ordering.at(b)) {
         :before => true
-        :tied => ordering.input_index(a) < ordering.input_index(b)
+        :tied => ordering.index_at(a) < ordering.index_at(b)
         :after => false
       }
     }

@@ -83,6 +83,71 @@ pub fn inserting_is_like_sorting(
   inserted.sorted() == at_once.sorted()
 }
 
+// One call that changes which records a table has.
+pub type Edit =
+  | insert(Sample)
+  | insert_all(List<Sample>)
+  | remove(Int)
+  | remove_all(List<Int>)
+  | replace(Int, Sample)
+  | replace_all(List<(Int, Sample)>)
+
+fn make(edit table: Ordering<Sample>, change: Edit) {
+  match change {
+    :insert(sample) => table.insert(sample)
+    :insert_all(samples) => table.insert_all(samples)
+    :remove(position) => table.remove(position)
+    :remove_all(positions) => table.remove_all(positions)
+    :replace(position, sample) => table.replace(position, sample)
+    :replace_all(changes) => table.replace_all(changes)
+  }
+}
+
+// The record that a user gets to from an input index.
+fn look_up(table: Ordering<Sample>, index: Int) -> Sample? {
+  claim result == table.record_of(index)
+
+  position = try table.find(index)
+  table.at(position)
+}
+
+// In any table, an edit changes where an input index leads only if it's about that row.
+pub fn index_follows_record(take table: Ordering<Sample>, change: Edit, index: Int) -> Bool {
+  claim result
+
+  position = table.find(index) else return true
+  before = look_up(table, index)
+  make(edit table, change)
+  after = look_up(table, index)
+  match change {
+    :insert(_) | :insert_all(_) => after == before
+    :remove(at) => after == if at == position { none } else { before }
+    :remove_all(asked) => after == if asked.has(position) { none } else { before }
+    :replace(at, sample) => after == if at == position { some(sample) } else { before }
+    :replace_all(changes) => after
+      == if changes.first_where(it => it.0 == position) is some(it) { some(it.1) } else { before }
+  }
+}
+
+// Once a record is removed, no later edits make its input index lead anywhere.
+pub fn removed_index_stays_unused(
+  take table: Ordering<Sample>,
+  position: Int,
+  later: [Edit],
+) -> Bool {
+  claim result
+
+  index = table.input_index(position)
+  table.remove(position)
+  for change in later {
+    invariant index < table.next_index() and table.record_of(index) is none
+
+    make(edit table, change)
+  }
+
+  table.find(index) is none
+}
+
 fn itself(reading: F64) -> F64 { reading }
 
 // NaNs go where missing values do, and leave the numbers in order.
