@@ -21,8 +21,8 @@ import ./ranks {
   ties_are_neighbors,
 }
 import ./removal {
-  are_emptied, drop_empty_rows, emptying_keeps_order, picks, remove_rows, renumbering_keeps_order,
-  rise_below, take_records,
+  are_emptied, drop_empty_rows, emptying_keeps_order, old_numbers_keep_order, picks, remove_rows,
+  renumbering_keeps_order, rise_below, take_records,
 }
 import ./rule { Comparison, Rule }
 
@@ -81,7 +81,9 @@ internal spec fn Ordering.index_at(self, position: Int) -> Int {
 internal spec fn Ordering.next_index(self) -> Int { @indexes.at(@records.size) }
 
 // True if the two have the same keys, by the same names.
-spec fn Ordering.has_keys_of(self, other: Ordering<T>) -> Bool { are_same_keys(@keys, other.keys) }
+internal spec fn Ordering.has_keys_of(self, other: Ordering<T>) -> Bool {
+  are_same_keys(@keys, other.keys)
+}
 
 spec fn are_same_keys<T>(a: [NamedKey<T>], b: [NamedKey<T>]) -> Bool {
   identical(chain_of(a), chain_of(b)) and names_of(a) == names_of(b)
@@ -735,7 +737,7 @@ pub fn Ordering.sorted<T: Copy>(self) -> List<T> {
     result.map(record => some(record)),
     @records.filter(held => held is not none),
   )
-  claim every position, record in result {
+  claim result.size == @size() and every position, record in result {
     identical(record, @at(position)) and identical(some(record), @record_of(@index_at(position)))
   }
 
@@ -940,4 +942,55 @@ internal proof fn there_is_one_order<T>(a: Ordering<T>, b: Ordering<T>) {
 
   ranks = ranks_by(chain_of(a.keys), a.records)
   permutation_sorted(a.rows, b.rows, (x, y) => ranks.precedes(x, y))
+}
+
+// Edits leave no trace in the order. `fresh` was given just the records that `edited` still has,
+// and `indexes` is the input index that each of them has there.
+internal proof fn edits_leave_no_trace<T>(edited: Ordering<T>, fresh: Ordering<T>, indexes: [Int]) {
+  require identical(edited.chain(), fresh.chain()), rise_below(indexes, edited.next_index())
+  require every index in 0..edited.next_index() {
+    (edited.record_of(index) is not none) == indexes.has(index)
+  }
+
+  require identical(fresh.records, indexes.map(index => edited.record_of(index)))
+  claim edited.size() == fresh.size() and edited.is_tied == fresh.is_tied
+  claim every position in 0..edited.size() { identical(edited.at(position), fresh.at(position)) }
+
+  chain = edited.chain()
+  kept = indexes.map(index => edited.indexes.find(index) else -1)
+  prove every at, row in kept {
+    record_in(edited.records, row) is not none and edited.indexes.at(row) == indexes[at]
+  }
+
+  prove rise_below(kept, edited.records.size) and picks(fresh.records, edited.records, kept)
+  prove every row, held in edited.records {
+    if held is not none { kept.has(row) }
+  } by {
+    index = edited.indexes.at(row)
+    prove 0 <= index < edited.next_index() and edited.indexes.find(index) == row
+    prove indexes.has(index)
+  }
+
+  rows = fresh.rows.map(row => kept.get(row) else -1)
+  old_numbers_keep_order(
+    chain, fresh.records, edited.records, kept, fresh.rows, rows, fresh.is_tied,
+  )
+  ranks = ranks_by(chain, edited.records)
+  same_members_sorted(edited.rows, rows, (a, b) => ranks.precedes(a, b))
+}
+
+// Only one key can be the first on which two records differ, whichever rows they're kept in.
+internal proof fn first_differences_agree<T>(one: Ordering<T>, other: Ordering<T>, a: Int, b: Int) {
+  require one.has_keys_of(other), 0 <= a < b < one.size(), one.size() == other.size()
+  require identical(one.at(a), other.at(a)), identical(one.at(b), other.at(b))
+  claim one.keys.size == other.keys.size
+  claim every count in 0..=one.keys.size { one.compare(a, b, count) == other.compare(a, b, count) }
+  claim every more in 0..=one.keys.size {
+    every fewer in 0..more {
+      if one.compare(a, b, more) == :tied { one.compare(a, b, fewer) == :tied }
+    }
+  } by {
+    prove identical(one.chain()[..more][..fewer], one.chain()[..fewer])
+    first_keys_decide(one.chain()[..more], fewer, one.records, one.rows[a], one.rows[b])
+  }
 }

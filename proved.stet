@@ -6,6 +6,7 @@
 
 import ./criterion { compare_by }
 import ./multisort { Direction, Missing, Ordering }
+import ./removal { rise_below }
 import ./rule { Rule, comparable }
 
 pub data Sample { number: Int?, text: Text }
@@ -146,6 +147,65 @@ pub fn removed_index_stays_unused(
   }
 
   table.find(index) is none
+}
+
+// After any edits, a table is what you'd get by sorting afresh the records that are still there, in
+// the order of their input indexes. That goes for the tie and the deciding key of any two rows too.
+pub fn editing_is_like_sorting(
+  first: List<Sample>,
+  edits: [Edit],
+  direction: Direction,
+  missing: Missing,
+  a: Int,
+  b: Int,
+) -> Bool {
+  claim result
+
+  var edited = Ordering(first), given = first.size
+  edited.then_by_optional("number", number, direction, missing)
+  edited.then_by("text", text, direction, missing)
+  spec unedited = edited
+  for change in edits {
+    invariant edited.has_keys_of(unedited) and edited.next_index() == given
+
+    make(edit edited, change)
+    if change is :insert(_) { given += 1 }
+    if change is :insert_all(samples) { given += samples.size }
+  }
+
+  var remaining = List<Sample>()
+  spec var indexes: List<Int> = []
+  for index in 0..given {
+    invariant rise_below(indexes, index) and remaining.size == indexes.size
+    invariant every at, sample in remaining { edited.record_of(indexes[at]) == sample }
+    invariant every earlier in 0..index {
+      (edited.record_of(earlier) is not none) == indexes.has(earlier)
+    }
+
+    sample = look_up(edited, index) else continue
+    remaining.push(sample)
+    spec indexes = indexes + [index]
+  }
+
+  var fresh = Ordering(remaining)
+  fresh.then_by_optional("number", number, direction, missing)
+  fresh.then_by("text", text, direction, missing)
+  prove fresh.has_keys_of(edited)
+  proof multisort.edits_leave_no_trace(edited, fresh, indexes)
+  edited.sorted() == fresh.sorted() and agree_about(edited, fresh, a, b)
+}
+
+// True if the two say the same of whether positions a and b tie, and of the key between them.
+fn agree_about(one: Ordering<Sample>, other: Ordering<Sample>, a: Int, b: Int) -> Bool {
+  proved require one.has_keys_of(other), one.size() == other.size()
+  proved require every position in 0..one.size() { one.at(position) == other.at(position) }
+  claim result
+
+  if not (0 <= a < b < one.size()) { return true }
+  proof multisort.first_differences_agree(one, other, a, b)
+  one.deciding_key(a, b) == other.deciding_key(a, b)
+    and one.ties().any(tie => tie.start <= a and b < tie.end)
+      == other.ties().any(tie => tie.start <= a and b < tie.end)
 }
 
 fn itself(reading: F64) -> F64 { reading }

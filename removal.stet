@@ -164,7 +164,56 @@ pub proof fn renumbering_keeps_order<T>(
     prove old_rows.has(kept[row])
   }
 
-  prove every a in 0..rows.size {
+  renumbering_keeps_comparisons(chain, records, old_records, kept, rows, old_rows)
+}
+
+// The converse: rows that are in order by their new numbers are in order by their old ones.
+pub proof fn old_numbers_keep_order<T>(
+  chain: [Criterion<T>],
+  records: [T?],
+  old_records: [T?],
+  kept: [Row],
+  rows: [Row],
+  old_rows: [Row],
+  is_tied: [Bool],
+) {
+  spec before = ranks_by(chain, old_records)
+  spec after = ranks_by(chain, records)
+
+  require picks(records, old_records, kept), picks(old_rows, kept, rows)
+  require rise_below(kept, old_records.size)
+  require every row, held in old_records { held is none or kept.has(row) }
+  require after.has_just(rows), after.orders(rows), after.marks_ties(rows, is_tied)
+
+  claim before.has_just(old_rows)
+    and before.orders(old_rows)
+    and before.marks_ties(old_rows, is_tied)
+
+  prove before.has_rows(old_rows)
+  prove every at, row in kept {
+    if before.has(row) { old_rows.has(row) }
+  } by {
+    prove rows.has(at)
+  }
+
+  renumbering_keeps_comparisons(chain, records, old_records, kept, rows, old_rows)
+}
+
+proof fn renumbering_keeps_comparisons<T>(
+  chain: [Criterion<T>],
+  records: [T?],
+  old_records: [T?],
+  kept: [Row],
+  rows: [Row],
+  old_rows: [Row],
+) {
+  spec before = ranks_by(chain, old_records)
+  spec after = ranks_by(chain, records)
+
+  require picks(records, old_records, kept), picks(old_rows, kept, rows)
+  require rise_below(kept, old_records.size), after.has_rows(rows)
+
+  claim every a in 0..rows.size {
     every b in 0..rows.size {
       after.compare(rows[a], rows[b]) == before.compare(old_rows[a], old_rows[b])
         and (rows[a] < rows[b]) == (old_rows[a] < old_rows[b])
