@@ -33,8 +33,14 @@ fn main() {
   ordering.then_by("pair", pair)
   ordering.insert_all([6, 7, 8])
   Console.print("{ordering.sorted()}")
+  ordering.remove(0)
+  ordering.remove_all([7, 0, 1, 4])
+  ordering.replace(0, 9)
+  ordering.replace_all([(0, 10)])
+  Console.print("{ordering.sorted()} {ordering.find(8) else -1}")
 }
 END
 
 stet release
-test "$(out/main)" = "[6, 2, 4, 8, 0, 7, 3, 5, 1]"
+test "$(out/main)" = "[6, 2, 4, 8, 0, 7, 3, 5, 1]
+[10, 3, 5, 9] 3"

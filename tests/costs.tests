@@ -17,7 +17,17 @@ test "adding a row at the end costs about the same in a long table as in a short
 }
 
 // Every call that neither moves nor returns more than a few rows.
-type Call = insert_alone | insert_tied | insert_batch | insert_none | read
+type Call =
+  | insert_alone
+  | insert_tied
+  | insert_batch
+  | insert_none
+  | read
+  | find
+  | replace
+  | replace_batch
+  | remove
+  | remove_batch
 
 // The ordering has the numbers below `count`.
 fn make(edit ordering: Ordering<Int>, call: Call, count: Size) {
@@ -28,6 +38,11 @@ fn make(edit ordering: Ordering<Int>, call: Call, count: Size) {
     :insert_batch => ordering.insert_all([count + 200, last - 1, count + 200])
     :insert_none => ordering.insert_all([])
     :read => _ = (ordering.at(last), ordering.input_index(last), ordering.deciding_key(0, last))
+    :find => _ = (ordering.find(0), ordering.find(last))
+    :replace => ordering.replace(last, last - 1)
+    :replace_batch => ordering.replace_all([(last, last), (last - 1, last)])
+    :remove => ordering.remove(last)
+    :remove_batch => ordering.remove_all([last, last - 1])
   }
 }
 
