@@ -438,10 +438,9 @@ pub fn Ordering.remove(edit self, position: Int) -> ignorable T {
 }
 
 // Takes out the records at some positions, which may be in any order, and returns them in that
-// order. It panics if a position is given twice. No key is computed.
-// allow(slow-guard): it goes through the positions anyway
+// order. It panics if a position is out of range or given twice. No key is computed.
 pub fn Ordering.remove_all(edit self, positions: [Int]) -> ignorable List<T> {
-  require positions.all(position => 0 <= position < @size())
+  claim every position in positions { 0 <= position < (old self).size() }
   claim result.size == positions.size
   claim every at, record in result { identical(record, (old self).at(positions[at])) }
   claim @has_keys_of(old self) and @drops(old self, positions) and @keeps_values_of(old self)
@@ -490,8 +489,8 @@ spec fn Ordering.has_value(self, key: Int, index: Int) -> Bool {
 
 // Empties the rows at these positions, and returns their records.
 fn Ordering.vacate(edit self, positions: [Int]) -> List<T> {
-  proved require every position in positions { 0 <= position < @size() }
-  spec leaving = positions.map(position => (old @rows)[position])
+  spec leaving = positions.map(position => (old @rows).get(position) else -1)
+  claim picks(leaving, old @rows, positions)
   claim result.size == positions.size and leaving.all_distinct(row => row)
   claim every at, record in result {
     identical(some(record), record_in(old @records, leaving[at]))
@@ -503,8 +502,9 @@ fn Ordering.vacate(edit self, positions: [Int]) -> List<T> {
     drops_rows(key.column.sources, (old @keys)[index].column.sources, leaving)
   }
 
+  rows = @rows_at(positions)
   gone = in_order(positions, @size())
-  rows = positions.map(position => @rows[position])
+  prove rows == leaving
   spec chain = chain_of(@keys)
   proof positions_name_rows(ranks_by(chain, @records), @rows, positions, gone, rows)
   remove_rows<T>(edit @rows, edit @is_tied, gone, proof_only(ranks_by(chain, @records)))
@@ -512,6 +512,13 @@ fn Ordering.vacate(edit self, positions: [Int]) -> List<T> {
   proof emptying_keeps_order(chain, @records, old @records, rows, @rows, old @rows, @is_tied)
   forget_values(edit @keys, rows, proof_only(@records), proof_only(old @records))
   removed
+}
+
+// A `require` on the calls for many would do the same, but with a warning in each user's program.
+fn Ordering.rows_at(self, positions: [Int]) -> List<Row> {
+  claim picks(result, @rows, positions)
+
+  positions.map(position => @rows.get(position) else panic("a position is out of range"))
 }
 
 proof fn positions_name_rows<T>(
@@ -645,10 +652,10 @@ pub fn Ordering.replace(edit self, position: Int, take record: T) -> ignorable I
 }
 
 // Replaces the record at each position, all in one change, and returns the new positions in the
-// order asked. It panics if a position is given twice. Keys are computed as for an insert.
-// allow(slow-guard): it goes through the changes anyway
+// order asked. It panics if a position is out of range or given twice. Keys are computed as for an
+// insert.
 pub fn Ordering.replace_all(edit self, take changes: List<(Int, T)>) -> ignorable List<Int> {
-  require changes.all(change => 0 <= change.0 < @size())
+  claim every change in old changes { 0 <= change.0 < (old self).size() }
   claim @has_keys_of(old self)
   claim @renews(old self, (old changes).map(change => change.0)) and result.size == old changes.size
   claim every at, position in result {
@@ -659,7 +666,7 @@ pub fn Ordering.replace_all(edit self, take changes: List<(Int, T)>) -> ignorabl
 
   if changes.is_empty() { return [] }
   positions = changes.map(change => change.0)
-  rows = positions.map(position => @rows[position])
+  rows = @rows_at(positions)
   var records = List<T>()
   for (_, record) in take changes { records.push(record) }
   spec arrivals = records
