@@ -218,6 +218,7 @@ pub proof fn filled_column_breaks_ties<T>(
       if coarse.has(a) and coarse.has(b) and coarse.at(a) < coarse.at(b) { fine.at(a) < fine.at(b) }
     }
   } by {
+    // The earlier keys have decided, so this one isn't asked.
     next_key_decides(earlier, column.criterion, records, a, b)
   }
 
@@ -228,7 +229,6 @@ pub proof fn filled_column_breaks_ties<T>(
       }
     }
   } by {
-    prove coarse.is_tied(a) and coarse.is_tied(b)
     next_key_decides(earlier, column.criterion, records, a, b)
   }
 }
@@ -248,11 +248,6 @@ pub proof fn forgetting_leaves_enough<T>(
 
   prove every row: Row {
     if ranks_by(earlier, records).is_tied(row) { ranks_by(earlier, old_records).is_tied(row) }
-  } by {
-    other = ranks_by(earlier, records).partner(row)
-    prove ranks_by(earlier, records).compare(row, other)
-      == compare_in(earlier, old_records, row, other)
-    prove ranks_by(earlier, old_records).ties(row, other)
   }
 }
 
@@ -277,7 +272,6 @@ pub proof fn renumbering_leaves_enough<T>(
     other = ranks_by(earlier, records).partner(row)
     prove ranks_by(earlier, records).compare(row, other)
       == compare_in(earlier, old_records, rows[row], rows[other])
-    prove ranks_by(earlier, old_records).ties(rows[row], rows[other])
   }
 }
 

@@ -25,8 +25,6 @@ internal fn merge_rows<T>(
   } by {
     merged_row_is_in_place(old rows, old is_tied, marked, rows, is_tied, places, ranks, at)
   }
-
-  proof neighbors_give_order(ranks, rows)
 }
 
 // Marks each old row that ties with a new one that's about to go before it.
@@ -79,11 +77,7 @@ internal fn positions_from(places: [Place], old_count: Size) -> List<Int> {
   }
 
   var positions = List.filled(places.size, 0)
-  for earlier, place in places {
-    invariant positions.size == places.size
-
-    positions[place.row - old_count] = place.gap + earlier
-  }
+  for earlier, place in places { positions[place.row - old_count] = place.gap + earlier }
 
   positions
 }

@@ -194,15 +194,11 @@ fn Ordering.refine(edit self, take name: Text, take column: Column<T>) {
 
   for done, tie in ties {
     invariant @rows.size == old @rows.size and @is_tied.size == @rows.size
-    invariant is_permutation(@rows, old @rows)
     invariant every at, row in @rows {
       step.coarse.has(row) and step.coarse.at(row) == step.coarse.at((old @rows)[at])
     }
 
     invariant every at in 0..@rows.size { (old @is_tied)[at] or not @is_tied[at] }
-    invariant every line in 0..@rows.size {
-      (old @is_tied)[line] or is_permutation(@rows[..line], (old @rows)[..line])
-    }
 
     invariant every later in done..ties.size {
       every at in ties[later].start..ties[later].end { @rows[at] == (old @rows)[at] }
@@ -218,10 +214,6 @@ fn Ordering.refine(edit self, take name: Text, take column: Column<T>) {
   }
 
   prove every at in 1..@rows.size {
-    if (old @is_tied)[at] { step.fine.is_in_place(@rows, @is_tied, at) }
-  }
-
-  prove every at in 1..@rows.size {
     (old @is_tied)[at] or step.coarse.at(@rows[at - 1]) < step.coarse.at(@rows[at])
   }
 
@@ -231,7 +223,6 @@ fn Ordering.refine(edit self, take name: Text, take column: Column<T>) {
   @keys.push(NamedKey { name, column })
   prove identical(chain_of(@keys), chain + [criterion])
   prove every index in 0..@keys.size { identical(chain_of(@keys)[..index], chain[..index]) }
-  prove identical(chain_of(@keys)[..@keys.size - 1], chain)
 }
 
 // Computes a new key for the records that are still tied.
@@ -243,13 +234,10 @@ fn Ordering.fill_for_ties(self, edit column: Column<T>) {
   claim every row: Row { column.sources.has(row) == ranks.is_tied(row) }
 
   rows = @tied_rows()
-  prove every row in rows { record_in(@records, row) is not none }
   column.fill(@records, rows)
   prove every row: Row {
     identical(column.sources.get(row), if rows.has(row) { record_in(@records, row) } else { none })
   }
-
-  prove every row: Row { column.sources.has(row) == rows.has(row) }
 }
 
 fn Ordering.tied_rows(self) -> List<Row> {
@@ -262,10 +250,6 @@ fn Ordering.tied_rows(self) -> List<Row> {
     invariant every row in rows { ranks.is_tied(row) }
     invariant every earlier in ties[..done] {
       every at in earlier.start..earlier.end { rows.has(@rows[at]) }
-    }
-
-    prove every at in tie.start..tie.end { ranks.is_tied(@rows[at]) } by {
-      ties_are_neighbors(ranks, @rows, @is_tied, at)
     }
 
     rows.extend(@rows[tie.start..tie.end])
@@ -377,8 +361,9 @@ fn Ordering.admit(edit self, rows: [Row], take records: List<T>) -> List<Place> 
   var placement = Placement(@rows.size, rows.sorted())
 
   // Before the first key, everything ties, so the placement's one group is right.
-  proof no_keys_tie_all(chain[..0], @records)
-  prove placement.is_right(@rows, ranks_by(chain[..0], @records))
+  prove placement.is_right(@rows, ranks_by(chain[..0], @records)) by {
+    no_keys_tie_all(chain[..0], @records)
+  }
 
   for done, edit key in @keys {
     invariant placement.is_right(@rows, ranks_by(chain[..done], @records))
@@ -393,7 +378,6 @@ fn Ordering.admit(edit self, rows: [Row], take records: List<T>) -> List<Place> 
         )
     }
 
-    prove identical(chain[..done] + [key.column.criterion], chain[..done + 1])
     proof first_keys_keep_order(chain, done + 1, old @records, @records, @rows)
     placement.apply(
       edit key.column,
@@ -532,8 +516,6 @@ proof fn positions_name_rows<T>(
   require is_permutation(gone, positions), rise_below(gone, sorted.size)
   claim rows.all_distinct(row => row)
   claim every at, row in sorted { rows.has(row) == gone.has(at) }
-
-  permutation_distinct(gone, positions, position => position)
 }
 
 // Drops each key's values for the rows that have been emptied.
@@ -707,13 +689,6 @@ proof fn refilling_renews<T>(
 
   prove every row in 0..after.records.size {
     before.is_at(after.indexes.at(row), positions) == rows.has(row)
-  } by {
-    prove every other in rows { before.indexes.find(before.indexes.at(other)) == other }
-    prove before.indexes.find(before.indexes.at(row)) == row
-  }
-
-  prove every index: Int {
-    before.is_at(index, positions) or identical(after.record_of(index), before.record_of(index))
   }
 }
 
@@ -843,12 +818,6 @@ pub fn Ordering.ties(self) -> List<Tie> {
         and (tie.end == @size() or not @is_tied[tie.end])
     }
 
-    invariant every at in 1..start {
-      if @is_tied[at] {
-        any tie in ties { tie.start < at < tie.end }
-      }
-    }
-
     if end < @is_tied.size and @is_tied[end] { continue }
     if end - start > 1 { ties.push(Tie { start, end }) }
     start = end
@@ -913,8 +882,6 @@ fn Ordering.first_difference(self, a: Row, b: Row) -> Difference? {
     invariant compare_in(chain[..index], @records, a, b) == :tied
 
     proof filled_column_breaks_ties(key.column, chain[..index], @records)
-    prove identical(chain[..index] + [key.column.criterion], chain[..index + 1])
-    prove ranks_by(chain[..index], @records).compare(a, b) == :tied
     prove key.column.verdict(a, b) == compare_in(chain[..index + 1], @records, a, b)
     proof first_keys_decide(chain, index + 1, @records, a, b)
     comparison = key.column.compare(a, b)
@@ -965,17 +932,14 @@ internal proof fn edits_leave_no_trace<T>(edited: Ordering<T>, fresh: Ordering<T
 
   chain = edited.chain()
   kept = indexes.map(index => edited.indexes.find(index) else -1)
-  prove every at, row in kept {
-    record_in(edited.records, row) is not none and edited.indexes.at(row) == indexes[at]
-  }
 
+  // The fresh table's rows are the edited one's, numbered again in the same order.
   prove rise_below(kept, edited.records.size) and picks(fresh.records, edited.records, kept)
   prove every row, held in edited.records {
     if held is not none { kept.has(row) }
   } by {
     index = edited.indexes.at(row)
     prove 0 <= index < edited.next_index() and edited.indexes.find(index) == row
-    prove indexes.has(index)
   }
 
   rows = fresh.rows.map(row => kept.get(row) else -1)
@@ -996,8 +960,5 @@ internal proof fn first_differences_agree<T>(one: Ordering<T>, other: Ordering<T
     every fewer in 0..more {
       if one.compare(a, b, more) == :tied { one.compare(a, b, fewer) == :tied }
     }
-  } by {
-    prove identical(one.chain()[..more][..fewer], one.chain()[..fewer])
-    first_keys_decide(one.chain()[..more], fewer, one.records, one.rows[a], one.rows[b])
   }
 }

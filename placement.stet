@@ -197,12 +197,8 @@ proof fn newly_tied_row_is_needed<T>(
   // Either this row or one that it ties with is an arrival, and that one's group has them both.
   other = ranks.partner(row)
   arrival = if placement.arrivals.has(row) { row } else { other }
-  prove placement.arrivals.has(arrival)
   prove placement.arrivals.has(other) or sorted.has(other)
-  prove placement.arrivals.has(row) or sorted.has(row)
   group = group_with(placement.groups, placement.arrivals.find(arrival) else 0)
-  prove group.arrivals.is_run(placement.arrivals, ranks, ranks.at(row))
-    and group.among.is_run(sorted, ranks, ranks.at(row))
   prove if group.among.start + 1 < group.among.end {
     sorted[group.among.start] != sorted[group.among.start + 1]
   }
@@ -293,7 +289,6 @@ fn Placement.split<T>(
 
     row = @arrivals[start]
     if end < last and column.compare(row, @arrivals[end]) == :tied { continue }
-    prove if end < @arrivals.size { step.fine.at(row) < step.fine.at(@arrivals[end]) }
     arrivals = Span { start, end }
     prove arrivals.is_run(@arrivals, step.fine, step.fine.at(row))
     @groups.push(Group { arrivals, among: find_tied(sorted, group.among, row, column, step) })

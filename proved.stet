@@ -236,14 +236,10 @@ pub fn sort_floats(take readings: List<F64>, direction: Direction, missing: Miss
       compare_by(chain, a, b)
         == Rule { direction, missing }.compare(comparable(some(a)), comparable(some(b)))
     }
-  } by {
-    prove chain.size == 1
-    unfold compare_by(chain, a, b) 2
   }
 
   sorted = ordering.sorted()
   spec held = (old readings).map(reading => some(reading))
-  proof filter_all(held, reading => reading is not none)
   prove is_permutation(sorted.map(reading => some(reading)), held)
   proof permutation_map(sorted.map(reading => some(reading)), held, reading => reading else 0.0)
   prove identical(held.map(reading => reading else 0.0), old readings)

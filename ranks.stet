@@ -155,11 +155,10 @@ pub proof fn rows_hold_every_record<T>(ranks: Ranks<T>, rows: [Row]) {
   held = held_rows(ranks.records)
   prove rows.all_distinct(row => row) and held.all_distinct(row => row)
   prove every row in rows + held { rows.count_of(row) == held.count_of(row) } by {
+    // Neither list repeats a row, and they have the same ones.
     counted_once(rows, row)
     counted_once(held, row)
   }
-
-  permutation_map(rows, held, row => record_in(ranks.records, row))
 }
 
 proof fn counted_once(rows: [Row], row: Row) {
@@ -258,8 +257,6 @@ pub proof fn next_key_decides<T>(
     ranks_by(earlier + [next], records).compare(a, b)
       == if was == :tied { next.compare(x, y) } else { was }
   }
-
-  prove identical((earlier + [next])[..earlier.size], earlier)
 }
 
 // `later_keys_never_overrule`, for the records in two rows.
@@ -274,6 +271,7 @@ pub proof fn first_keys_decide<T>(
   claim compare_in(chain[..count], records, a, b) == :tied
     or compare_in(chain, records, a, b) == compare_in(chain[..count], records, a, b)
 
+  // If either row is empty, both comparisons are none.
   if record_in(records, a) is some(x) and record_in(records, b) is some(y) {
     later_keys_never_overrule(chain, count, x, y)
   }
@@ -288,10 +286,7 @@ proof fn ranks_follow_chain<T>(ranks: Ranks<T>, a: Row, b: Row) {
   claim ranks.compare(a, b) == compare_in(ranks.chain, ranks.records, a, b)
 
   if ranks.records[a] is some(x) and ranks.records[b] is some(y) {
-    prove ranks.at(a) == rank(ranks.chain, ranks.records, x) by { unfold ranks.at(a) }
-    prove ranks.at(b) == rank(ranks.chain, ranks.records, y) by { unfold ranks.at(b) }
     chain_is_consistent(ranks.chain, x, y, x)
-    chain_is_consistent(ranks.chain, y, x, y)
     rank_rises(ranks.chain, ranks.records, x, y, a)
     rank_rises(ranks.chain, ranks.records, y, x, b)
   }

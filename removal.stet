@@ -157,13 +157,6 @@ pub proof fn renumbering_keeps_order<T>(
 
   claim after.has_just(rows) and after.orders(rows) and after.marks_ties(rows, is_tied)
 
-  prove after.has_rows(rows)
-  prove every row in 0..records.size {
-    if after.has(row) { rows.has(row) }
-  } by {
-    prove old_rows.has(kept[row])
-  }
-
   renumbering_keeps_comparisons(chain, records, old_records, kept, rows, old_rows)
 }
 
@@ -189,13 +182,6 @@ pub proof fn old_numbers_keep_order<T>(
     and before.orders(old_rows)
     and before.marks_ties(old_rows, is_tied)
 
-  prove before.has_rows(old_rows)
-  prove every at, row in kept {
-    if before.has(row) { old_rows.has(row) }
-  } by {
-    prove rows.has(at)
-  }
-
   renumbering_keeps_comparisons(chain, records, old_records, kept, rows, old_rows)
 }
 
@@ -218,9 +204,6 @@ proof fn renumbering_keeps_comparisons<T>(
       after.compare(rows[a], rows[b]) == before.compare(old_rows[a], old_rows[b])
         and (rows[a] < rows[b]) == (old_rows[a] < old_rows[b])
     }
-  } by {
-    prove compare_in(chain, records, rows[a], rows[b])
-      == compare_in(chain, old_records, old_rows[a], old_rows[b])
   }
 }
 
