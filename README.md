@@ -1,7 +1,7 @@
 # multisort
 A Stet package for stable sorting by a chain of typed keys, each with its own direction and place
 for missing values. It tells you which ties remain and which key decided between any two rows, and
-it can place new records into an ordering that you already have.
+it can insert, remove and replace records in an ordering that you already have.
 
 Add it to your project with `stet add DIR acme/multisort`, where DIR is this folder.
 
@@ -28,6 +28,11 @@ test "by department, then by newest hire, with blank dates last" {
 
   expect table.insert(Employee { name: "Di", department: "Sales", hired: none }) == 3
   expect table.ties() == [Tie { start: 2, end: 4 }]
+
+  // Di was the fourth record given, so her input index is 3 wherever she moves.
+  expect table.remove(0).name == "Cy"
+  expect table.replace(2, Employee { name: "Di", department: "Legal", hired: none }) == 0
+  expect table.find(3) == 0 and table.find(2) is none
 }
 ```
 
@@ -35,7 +40,11 @@ demo/main.stet is a whole program. Build it with `stet build demo/main.stet -o t
 `tmp/demo`.
 
 ## Calls
-A *position* is a place in the sorted list, counted from 0. One that's out of range panics.
+A *position* is a place in the sorted list, counted from 0. One that's out of range panics. In a call
+for many, the positions are those from before the call, and one that's given twice panics too.
+
+An *input index* counts the records in the order that you gave or inserted them. It's a record's for
+life, and is never given out again, so use it to keep track of a selected row.
 
 | Call | What it does |
 |-|-|
@@ -44,7 +53,7 @@ A *position* is a place in the sorted list, counted from 0. One that's out of ra
 | `then_by_optional(…)` | The same, for a key that returns none when a value is missing. |
 | `sorted()` | Returns a copy of the records, in order. |
 | `size()`, `at(position)` | Read the records in order without copying them. |
-| `input_index(position)` | Says which of the records that you gave is there. Inserted ones count on from the end. |
+| `input_index(position)` | Returns the input index of the record that's there. |
 | `find(index)` | Returns the position that an input index is now at, or none if there's no such record. |
 | `ties()` | Returns each group that no key separated, as the positions `start..end`. |
 | `deciding_key(a, b)` | Returns the `name` and `index` of the first key on which two positions differ, or none if they tie. |
@@ -65,50 +74,70 @@ A *position* is a place in the sorted list, counted from 0. One that's out of ra
   give it more arguments, write `distance(_, origin)`.
 - A key is computed at most once for a record, and only if the earlier keys left that record tied.
   Its value is kept, so put a costly key late in the chain, where few records will need it.
+- Removing and finding compute no key. A replacement counts as a new record, and one that has gone
+  ties with nothing. A record that stays keeps its values, even if it's no longer tied.
 - Missing values tie with each other, so the next key sorts them. A NaN counts as missing, and so
   does a whole tuple, list or record that holds one. So make a float that may be NaN a key of its own.
 - Texts compare by their bytes. To ignore case, have the key return `unicode.lower(name)`.
 
+## Time and memory
 Sorting a million rows by three keys takes about 1.5 s, and inserting one row among them about
 0.3 ms, since the rows after it have to move (test/large.stet). A row that goes at the end takes a
-few microseconds.
+few microseconds. Removing one takes about 0.2 ms, replacing one about 0.4 ms, and finding one, by a
+binary search, about a microsecond (test/large_edits.stet).
+
+The ordering lets go of a removed or replaced record, and of its key values, at once. A removed row
+leaves empty slots behind: one the size of a record and one the size of each key's value, not
+counting anything that those owned, such as a Text's bytes. Once the empty rows outnumber the others,
+that removal drops them all, in a pass over the whole table. They then take no memory, and each row
+that's left takes 8 bytes more, for its input index. So a table's memory and speed depend on its size
+now, and not on how many rows have passed through it.
 
 ## What's proved
-After any keys and inserts, in any order:
-- `sorted()` returns every record that was put in, exactly once. `at` and `input_index` agree with
-  it.
+After any keys, inserts, removals and replacements, in any order:
+- `sorted()` returns every record that's still there, exactly once. `at`, `input_index` and `find`
+  agree with it.
 - Any two rows are in the order of the first key on which they differ, by that key's direction.
   Missing values and NaNs go where you asked, in either direction.
-- Rows that tie on every key are in input order.
+- Rows that tie on every key are in the order of their input indexes.
 - Two rows are in the same group of `ties()` just if they tie on every key. The groups are in order,
   and each has at least two rows.
 - `deciding_key` gives the name and index of the first key on which two rows differ, and is none
   just if there's no such key.
 - Inserting records gives the order and the ties that they'd have had at the end of the input, and
   returns the positions that they're now at.
-- The ordering holds a key's value for just the records that the earlier keys leave tied, and it's
-  the value that the key returned. So none is stored early, or dropped by an insert.
+- Removing takes out just the records asked for, and returns them in the order asked. Replacing
+  changes just the records asked for, and returns the positions that the new ones are now at.
+- An input index leads to the same record, or its replacement, until you remove it, and to none
+  after that.
+- The ordering holds a key's value for each record that the earlier keys leave tied, and it's the
+  value that the key returned. A call only adds values for records that are tied when it ends, and
+  only drops those of the records that it removes or replaces. None is held for one that has gone.
 
 "In order" means by what your keys would return if they were called afresh (criterion.stet), so the
 caches are covered too. proved.stet states the order again for some sample keys, in plain terms that
-share no code with the package.
+share no code with the package. For those keys it also proves that any list of edits leaves the
+order, ties and deciding keys that you'd get by sorting afresh the records that are still there.
 
 ### Where the proofs stop
 - They're about calls that return. It isn't proved that a call never panics.
 - They're checked for the key types that this project's programs use: Int, Text, F64 and Date.
 - They rely on std's claims for its sort and its binary search.
-- They see which values are stored, and not how often a key is called.
+- They see which values are stored, and not how often a key is called, or what memory is freed.
 
 ## What's only tested
 - That a key is called just once for each value that's stored, and at no other time.
   tests/key_calls.tests counts the calls after every step, on small generated tables.
 - That valid calls don't panic. The tests compare them with a plain model on generated records, keys
-  and inserts (tests/against_model.tests), and with std's sort on a million rows (test/large.stet).
+  and edits (tests/against_model.tests), and with std's sort on a million rows (test/large.stet and
+  test/large_edits.stet).
 - Keys of other types, such as Bools, Decimals, tuples and records. test/user_release.sh releases and
   runs a program with such keys, and tests/key_types.tests puts NaNs inside tuples, lists and records.
-- That a row at the end is about as cheap to add to a million rows as to a thousand.
+- That nothing still holds a removed or replaced record, or its key values (tests/letting_go.tests).
+- That a row at the end is about as cheap to add, replace or remove in a million rows as in a
+  thousand, and that a small table is as cheap after many rows have passed through it.
   tests/costs.tests compares the bytes allocated, and not the time.
 
 ## What's checked at run time
-A position's range is checked on every call. tests/positions.tests tries each call just inside
-and outside it.
+A position's range is checked on every call, and so is that a call for many gives none twice.
+tests/positions.tests tries each call just inside and outside its range.
