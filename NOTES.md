@@ -1,7 +1,10 @@
 # Notes
 
 ## Open questions
-None.
+- Should reversing a key move ties and missing values too? The ticket for it says that "what it put
+  at the top goes to the bottom", and that a table with one key is "simply turned upside down". That
+  would break rules 3, 4 and 7, and SPEC.md, wherever rows tie or a value is missing. So the rules
+  win there: tied rows keep their order, and missing values stay at the end that was asked for.
 
 ## Rules that must always hold
 1. Every record that I put in comes out exactly once, until I remove or replace it.
@@ -13,9 +16,11 @@ None.
 6. The ties and the deciding key that I'm told of are the real ones.
 7. After any mix of calls, the order, ties and deciding keys are those that I'd get by sorting afresh
    the records still there, given in the order of their input indexes. Inserted records count as the
-   end of my input.
+   end of my input, and each key has the direction that it has now.
 8. An input index always leads to the same record, or its replacement, until I remove it, and to none
    after that. It's never given out again.
+9. Reversing a key computes no key.
+10. Reversing the same key twice in a row leaves the table as it was.
 
 ## Other rules
 - Two keys may have the same name. A deciding key's `index` tells them apart.
@@ -26,3 +31,6 @@ None.
 - The ordering lets go of a removed or replaced record, and of its key values.
 - Removing or replacing a row costs about what inserting one does, and finding one scans nothing. A
   small table isn't slow because many rows once passed through it.
+- Reversing a key changes its direction and nothing else about the keys, until it's reversed again.
+  Any key of any table can be reversed, and an index that no key has panics.
+- Reversing a key takes a small part of the time that sorting the table does.
