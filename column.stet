@@ -3,7 +3,7 @@
 //
 // A type is hidden by keeping its values as the stored argument of a stored function. Such an
 // argument can't be edited, so changing the values makes a new column that shares the old ones.
-// A proof can't see that argument either, so Column's claims say what the two functions do.
+// A proof can't see that argument either, so Column's claims say what the functions do.
 
 import ./cache { Cache, Row }
 import ./criterion { Criterion, compare_by }
@@ -13,6 +13,7 @@ import ./rule { Comparison, Rule, answer }
 
 pub type Column<T> {
   comparer: fn(Row, Row) -> Comparison,
+  lacks_value: fn(Row) -> Bool,
   changer: Changer<T>,
   pub readonly criterion: Criterion<T>,
   pub readonly sources: ProofOnly<Sources<T>>,
@@ -25,20 +26,20 @@ pub type Column<T> {
       }
     }
   }
-  // A change keeps the criterion, and affects just the rows that it should.
+  // Only reversing changes the criterion, and a change affects just the rows that it should.
   claim every change: Change {
     every records: List<T?> {
       every rows: List<Row> {
         if @changer.apply(change, records, rows) returns some(next) {
-          identical(next.criterion, @criterion)
+          identical(next.criterion, criterion_after(change, @criterion))
             and identical(next.sources, sources_after(change, @sources, records, rows))
         }
       }
     }
   }
 
-// What to do with some rows. Each is named for the method of Column that asks for it.
-type Change = fill | forget | renumber
+// Each is named for the method of Column that asks for it.
+type Change = fill | forget | renumber | reverse
 
 // Column's claim can only be proved of a method with an optional result (see `answer`), and not of
 // the stored function itself. It never really returns none.
@@ -54,12 +55,11 @@ pub type Sources<T> = SpecMap<Row, T>
 // The key is shared too, since it may have large stored arguments of its own.
 type Typed<T, K: Ordered + Copy + Owned> {
   key: Frozen<fn(T) -> K?>,
-  rule: Rule,
   cache: Cache<K>,
   criterion: Criterion<T>,
   sources: ProofOnly<Sources<T>>,
 }
-  claim @criterion.is_for(@key.value, @rule)
+  claim @criterion.is_for(@key.value, @criterion.rule)
   claim every row: Row { @sources.has(row) == (row >= 0 and @cache.has(row)) }
   claim every row: Row {
     if @sources.get(row) is some(record) {
@@ -74,13 +74,7 @@ pub fn Column.new<T, K: Ordered + Copy + Owned>(take key: fn(T) -> K?, rule: Rul
 
   shared_key = Frozen.of(key)
   criterion = Criterion(shared_key, rule)
-  hide(Typed {
-    key: shared_key,
-    rule,
-    cache: Cache(),
-    criterion,
-    sources: proof_only(SpecMap<Row, T>()),
-  })
+  hide(Typed { key: shared_key, cache: Cache(), criterion, sources: proof_only(SpecMap<Row, T>()) })
 }
 
 // Computes the key for each of these rows that hasn't had it computed.
@@ -104,6 +98,13 @@ pub fn Column.renumber(edit self, rows: [Row]) {
   @change(:renumber, [], rows)
 }
 
+// Gives the key the other direction. It keeps its values.
+pub fn Column.reverse(edit self) {
+  claim identical(@criterion, (old @criterion).reversed()) and identical(@sources, old @sources)
+
+  @change(:reverse, [], [])
+}
+
 fn Column.change(edit self, change: Change, records: [T?], rows: [Row]) {
   self = @changer.apply(change, records, rows) else panic("a changer always returns a column")
 }
@@ -114,6 +115,9 @@ pub fn Column.compare(self, a: Row, b: Row) -> Comparison {
 
   @comparer(a, b)
 }
+
+// True if the key has no value for a row, which has to have been filled.
+pub fn Column.is_missing(self, row: Row) -> Bool { @lacks_value(row) }
 
 // Sorts the rows in `start..end`, which the earlier keys left tied. Those that still tie stay in
 // input order.
@@ -281,6 +285,7 @@ fn hide<T, K: Ordered + Copy + Owned>(take typed: Typed<T, K>) -> Column<T> {
   state = Frozen.of(typed)
   Column {
     comparer: compare_rows(_, _, state),
+    lacks_value: lacks_value(_, state),
     changer: Changer { function: changed(_, _, _, state) },
     criterion: state.criterion,
     sources: state.sources,
@@ -292,7 +297,11 @@ fn compare_rows<T, K: Ordered + Copy + Owned>(
   b: Row,
   typed: Frozen<Typed<T, K>>,
 ) -> Comparison {
-  typed.rule.compare(typed.cache.value(a), typed.cache.value(b))
+  typed.criterion.rule.compare(typed.cache.value(a), typed.cache.value(b))
+}
+
+fn lacks_value<T, K: Ordered + Copy + Owned>(row: Row, typed: Frozen<Typed<T, K>>) -> Bool {
+  typed.cache.value(row) is none
 }
 
 fn changed<T, K: Ordered + Copy + Owned>(
@@ -302,7 +311,7 @@ fn changed<T, K: Ordered + Copy + Owned>(
   typed: Frozen<Typed<T, K>>,
 ) -> Column<T>? {
   claim result is some(column)
-    and identical(column.criterion, typed.criterion)
+    and identical(column.criterion, criterion_after(change, typed.criterion))
     and identical(column.sources, sources_after(change, typed.sources, records, rows))
 
   var next = copy typed.value
@@ -313,6 +322,7 @@ fn changed<T, K: Ordered + Copy + Owned>(
     })
     :forget => next.cache.forget(rows)
     :renumber => next.cache = typed.cache.renumbered(rows)
+    :reverse => next.criterion = typed.criterion.reversed()
   }
 
   next.sources = proof_only(sources_after(change, typed.sources, records, rows))
@@ -321,6 +331,10 @@ fn changed<T, K: Ordered + Copy + Owned>(
 
 // To a proof, this is none if the comparison panics.
 fn ask(comparer: fn(Row, Row) -> Comparison, a: Row, b: Row) -> Comparison? { comparer(a, b) }
+
+spec fn criterion_after<T>(change: Change, before: Criterion<T>) -> Criterion<T> {
+  if change == :reverse { before.reversed() } else { before }
+}
 
 spec fn sources_after<T>(
   change: Change,
@@ -332,6 +346,7 @@ spec fn sources_after<T>(
     :fill => with_rows(before, records, rows)
     :forget => without_rows(before, rows)
     :renumber => just_rows(before, rows)
+    :reverse => before
   }
 }
 

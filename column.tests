@@ -34,3 +34,20 @@ test "a row that's forgotten is filled from the record that's there now" {
   column.fill(birds.reversed(), [0, 2])
   expect column.compare(0, 2) == :tied and column.compare(0, 1) == :before
 }
+
+test "a reversed column orders its values the other way, and leaves missing ones where they were" {
+  var column = Column.new(grams, rising)
+  column.fill(birds, [0, 1, 2])
+  column.reverse()
+  expect column.compare(0, 1) == :after and column.compare(0, 2) == :before
+  expect column.is_missing(2) and not column.is_missing(0)
+  column.reverse()
+  expect column.compare(0, 1) == :before and column.compare(0, 2) == :before
+}
+
+test "a column stays reversed when it's filled" {
+  var column = Column.new(name, rising)
+  column.reverse()
+  column.fill(birds, [0, 1])
+  expect column.compare(0, 1) == :before
+}

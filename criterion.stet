@@ -4,7 +4,7 @@
 import ./rule { Comparison, Rule, answer }
 
 // A key and its rule, with the type of the key's values hidden.
-pub type Criterion<T> { judge: Judge<T> }
+pub type Criterion<T> { judge: Judge<T>, pub readonly rule: Rule }
   // Its comparisons never contradict each other.
   claim every a: T {
     every b: T { (@compare(a, b) == :before) == (@compare(b, a) == :after) }
@@ -23,17 +23,25 @@ pub fn Criterion.new<T, K: Ordered + Copy + Owned>(
 ) -> Criterion<T> {
   claim result.is_for(key.value, rule)
 
-  Criterion { judge: Judge { comparer: compare_records(_, _, key, rule) } }
+  Criterion { judge: Judge { comparer: compare_records(_, _, key) }, rule }
 }
 
-// Says where record a goes in relation to record b. A key may panic on records that it's never
-// asked about. Those count as going last, so that any two records can be compared.
+pub fn Criterion.reversed(self) -> Criterion<T> { Criterion { ..self, rule: @rule.reversed() } }
+
+// A key may panic on records that it's never asked about. Those count as missing, so that any two
+// records can be compared.
+pub spec fn Criterion.is_missing(self, record: T) -> Bool { @judge.verdict(record, record) is none }
+
+// Says where record a goes in relation to record b.
 pub spec fn Criterion.compare(self, a: T, b: T) -> Comparison {
-  match (@judge.verdict(a, a), @judge.verdict(b, b)) {
-    (none, none) => :tied
-    (none, some(_)) => :after
-    (some(_), none) => :before
-    (some(_), some(_)) => @judge.verdict(a, b) else :tied
+  match (@is_missing(a), @is_missing(b)) {
+    (true, true) => :tied
+    (true, false) => if @rule.missing == :first { :before } else { :after }
+    (false, true) => if @rule.missing == :last { :before } else { :after }
+    (false, false) => match @rule.direction {
+      :ascending => @judge.verdict(a, b) else :tied
+      :descending => @judge.verdict(b, a) else :tied
+    }
   }
 }
 
@@ -47,27 +55,29 @@ pub spec fn Criterion.is_for<T, K: Ordered + Copy + Owned>(
   key: fn(T) -> K?,
   rule: Rule,
 ) -> Bool {
-  every a: T {
+  @rule == rule and every a: T {
     every b: T {
       if answer(key, a) returns some(x) and answer(key, b) returns some(y) {
-        @compare(a, b) == rule.compare(x.value, y.value)
+        @compare(a, b) == rule.compare(x.value, y.value) and @is_missing(a) == (x.value is none)
       }
     }
   }
 }
 
+// Compares two records by a key's values, in ascending order.
 type Judge<T> { comparer: fn(T, T) -> Comparison? }
 
-// To a proof, this is none if the key panics on either record.
+// This is none if either value is missing, and to a proof if the key panics on either record.
 fn Judge.ask(self, a: T, b: T) -> Comparison? { @comparer(a, b) }
 
 fn compare_records<T, K: Ordered + Copy + Owned>(
   a: T,
   b: T,
   key: Frozen<fn(T) -> K?>,
-  rule: Rule,
 ) -> Comparison? {
-  rule.compare((try answer(key.value, a)).value, (try answer(key.value, b)).value)
+  x = try (try answer(key.value, a)).value
+  y = try (try answer(key.value, b)).value
+  Rule { direction: :ascending, missing: :last }.compare(some(x), some(y))
 }
 
 // Compares two records by the first criterion on which they differ.

@@ -9,6 +9,10 @@ pub type Comparison = before | tied | after
 
 pub data Rule { direction: Direction, missing: Missing }
 
+pub fn Rule.reversed(self) -> Rule {
+  Rule { ..self, direction: if @direction == :ascending { :descending } else { :ascending } }
+}
+
 // Says where a goes in relation to b. Neither may be a NaN, which `comparable` rules out.
 pub fn Rule.compare<K: Ordered>(self, a: K?, b: K?) -> Comparison {
   claim if a is none and b is none { result == :tied }
