@@ -24,6 +24,7 @@ import ./removal {
   are_emptied, drop_empty_rows, emptying_keeps_order, old_numbers_keep_order, picks, remove_rows,
   renumbering_keeps_order, rise_below, take_records,
 }
+import ./reversal { reverse_groups, split_ties }
 import ./rule { Comparison, Rule }
 
 pub type Direction = rule.Direction
@@ -298,6 +299,27 @@ fn split<T>(
   for at in tie.start + 1..tie.end {
     is_tied[at] = column.compare(rows[at - 1], rows[at]) == :tied
   }
+}
+
+// Gives the key with this index the other direction, moves the rows to match, and returns the new
+// direction. Rows that tie keep their order, and missing values stay at their end. No key is
+// computed.
+pub fn Ordering.reverse(edit self, index: Int) -> ignorable Direction {
+  require 0 <= index < @keys.size
+
+  in_group = @tie_marks(index)
+  var in_run = copy in_group
+  split_ties(edit in_run, @rows, @keys[index].column)
+  reverse_groups(edit @rows, edit @is_tied, in_group, in_run, @keys[index].column)
+  @keys[index].column.reverse()
+  @keys[index].column.criterion.rule.direction
+}
+
+// Says whether each row ties with the one before it on the first `count` keys.
+fn Ordering.tie_marks(self, count: Int) -> List<Bool> {
+  var is_tied = List.filled_by(@size(), position => position > 0)
+  for key in @keys[..count] { split_ties(edit is_tied, @rows, key.column) }
+  is_tied
 }
 
 // Adds a record where the keys put it, after any that it ties with, and returns its position. The

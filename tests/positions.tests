@@ -68,3 +68,15 @@ test "a call for many panics just if a position is out of range or given twice" 
     ordering.replace_all(positions.map(position => (position, staff()[0])))
   })
 }
+
+test "reversing panics just if no key has the index" {
+  count = each(0, 1, 2)
+  index = each(Int.min_value(), -1, 0, 1, 2, Int.max_value())
+  size = each(0, 6)
+  is_bad = not (0 <= index < count)
+  expect is_bad == stops(() => {
+    var ordering = Ordering(copy staff()[..size])
+    for _ in 0..count { ordering.then_by("department", department) }
+    ordering.reverse(index)
+  })
+}

@@ -26,8 +26,20 @@ pub fn staff() -> List<Employee> {
   ]
 }
 
+// Other dates for the first six, which are all there and all different.
+pub fn hires() -> List<Employee> {
+  [
+    employee("Ann", "Sales", "2021-01-01"),
+    employee("Bo", "Design", "2023-01-01"),
+    employee("Cy", "Sales", "2024-01-01"),
+    employee("Di", "Design", "2019-01-01"),
+    employee("Ed", "Sales", "2018-01-01"),
+    employee("Flo", "Legal", "2020-01-01"),
+  ]
+}
+
 // By department, and then by newest hire, with blank dates last.
-fn table_of(take employees: List<Employee>) -> Ordering<Employee> {
+pub fn table_of(take employees: List<Employee>) -> Ordering<Employee> {
   var ordering = Ordering(employees)
   ordering.then_by("department", department)
   ordering.then_by_optional("hired", hired, :descending, missing: :last)
