@@ -78,6 +78,25 @@ test "any chain of keys sorts as the model does" (records: List<Record>, choices
   sort_and_compare(records, choices)
 }
 
+type Chain = List<Choice> where it.size <= 4
+type Crowd = List<Record> where it.size <= 24
+
+test "any key reverses as the model's does, and then turns back" (records: Crowd, choices: Chain) {
+  set_time_limit(120s)
+  var ordering = Ordering(numbered(records, 0))
+  for count, choice in choices {
+    apply(edit ordering, choice, model.are_tied(records, choices[..count]))
+  }
+
+  var table = Table { given: records.map(record => some(record)), choices }
+  for key in 0..choices.size {
+    for _ in 0..2 {
+      expect ordering.reverse(key) == table.reverse(key)
+      expect_same(ordering, table)
+    }
+  }
+}
+
 // The model is quadratic, and runs after each step.
 type Batch = List<Record> where it.size <= 16
 type Steps = List<Step> where it.size <= 24
@@ -86,6 +105,7 @@ type Edits = List<(u8, Record)> where it.size <= 16
 
 type Step =
   | then_by(Choice)
+  | reverse(u8)
   | insert(Record)
   | insert_all(Batch)
   | remove(u8)
@@ -95,7 +115,7 @@ type Step =
 
 fn records_in(step: Step) -> List<Record> {
   match step {
-    :then_by(_) | :remove(_) | :remove_all(_) => []
+    :then_by(_) | :reverse(_) | :remove(_) | :remove_all(_) => []
     :insert(record) => [record]
     :insert_all(records) => records
     :replace(_, record) => [record]
@@ -105,7 +125,7 @@ fn records_in(step: Step) -> List<Record> {
 
 fn positions_in(step: Step, table: Table) -> List<Int> {
   match step {
-    :then_by(_) | :insert(_) | :insert_all(_) => []
+    :then_by(_) | :reverse(_) | :insert(_) | :insert_all(_) => []
     :remove(pick) | :replace(pick, _) => table.pick([pick])
     :remove_all(picks) => table.pick(picks)
     :replace_all(edits) => table.pick(edits.map(change => change.0))
@@ -115,6 +135,7 @@ fn positions_in(step: Step, table: Table) -> List<Int> {
 fn advance(edit table: Table, step: Step) {
   match step {
     :then_by(choice) => table.then_by(choice)
+    :reverse(pick) => if table.pick_key(pick) is some(key) { table.reverse(key) }
     :insert(_) | :insert_all(_) => table.insert_all(records_in(step))
     :remove(_) | :remove_all(_) => table.remove_all(positions_in(step, table))
     :replace(_, _) | :replace_all(_) =>
@@ -156,6 +177,9 @@ fn run_and_compare(first: [Record], steps: [Step]) {
           List.filled_by(eventual.given.size, index => ever_needed.has(Value { key, index }))
         apply(edit ordering, choice, is_needed)
       }
+      :reverse(pick) => if table.pick_key(pick) is some(key) {
+        expect ordering.reverse(key) != table.choices[key].direction
+      }
       :insert(_) => positions = [ordering.insert(arrivals[0])]
       :insert_all(_) => positions = ordering.insert_all(arrivals)
       :remove(_) => expect asked.map(position => ordering.remove(position)) == leaving
@@ -185,6 +209,7 @@ test "a few hundred records, in batches, sort as the model does" {
     :then_by(Choice { field: :word, direction: :descending, missing: :last }),
     :then_by(Choice { field: :reading, direction: :ascending, missing: :first }),
     :then_by(Choice { field: :number, direction: :descending, missing: :first }),
+    :reverse(1),
     :insert_all(batches[1]),
     :then_by(Choice { field: :flag, direction: :ascending, missing: :last }),
     :insert_all(batches[2]),

@@ -31,6 +31,7 @@ type Edits = List<(u8, Record)> where it.size <= 4
 
 type Step =
   | then_by(Choice)
+  | reverse(u8)
   | insert(Record)
   | insert_all(Batch)
   | remove(u8)
@@ -92,6 +93,9 @@ fn run_and_count(first: Batch, steps: Steps) {
       :then_by(choice) => {
         apply(edit ordering, choice)
         table.then_by(choice)
+      }
+      :reverse(pick) => if table.pick_key(pick) is some(key) {
+        expect ordering.reverse(key) == table.reverse(key)
       }
       :insert(record) => ordering.insert(add(edit table, [record])[0])
       :insert_all(batch) => ordering.insert_all(add(edit table, batch))

@@ -89,9 +89,21 @@ pub fn Table.pick(self, picks: [u8]) -> List<Int> {
   picks.first_items(left.size).map(pick => left.remove(Int(pick) % left.size))
 }
 
+// Turns any number into a key's index, if there are any keys.
+pub fn Table.pick_key(self, pick: u8) -> Int? {
+  if @choices.is_empty() { none } else { Int(pick) % @choices.size }
+}
+
 pub fn Table.then_by(edit self, choice: Choice) {
   @choices.push(choice)
   @compute()
+}
+
+// Returns the key's new direction.
+pub fn Table.reverse(edit self, key: Int) -> ignorable Direction {
+  edit choice = @choices[key]
+  choice.direction = if choice.direction == :descending { :ascending } else { :descending }
+  choice.direction
 }
 
 pub fn Table.insert_all(edit self, records: [Record]) {

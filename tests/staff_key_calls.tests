@@ -3,7 +3,7 @@
 
 import multisort { Ordering }
 import time { Date }
-import ./staff { Employee, employee, staff }
+import ./staff { Employee, employee, hires, staff }
 
 fn note(_call: Text) {}
 
@@ -32,24 +32,26 @@ fn expect_counts(_counts: Map<Text, Int>) {}
 
 type Step =
   | then_by_name
+  | reverse(Int)
   | insert(Employee)
   | remove(Int)
   | replace(Int, Employee)
   | replace_all(List<(Int, Employee)>)
   | find_all
 
-fn expect_calls(steps: List<Step>, calls: List<Text>) {
+fn expect_calls(steps: List<Step>, calls: List<Text>, first: [Employee] = staff()) {
   tested claim before expect_counts(counts) {
     note.calls.size == counts.values().sum()
       and every call, count in counts { note(call).calls.size == count }
   }
 
-  var ordering = Ordering(copy staff()[..6])
+  var ordering = Ordering(copy first[..6])
   ordering.then_by("department", department)
-  ordering.then_by_optional("hired", hired, :descending)  // Di Bo | Flo | Cy Ann Ed
+  ordering.then_by_optional("hired", hired, :descending)  // `staff` is Di Bo | Flo | Cy Ann Ed
   for step in steps {
     match step {
       :then_by_name => ordering.then_by("name", name)
+      :reverse(index) => ordering.reverse(index)
       :insert(record) => ordering.insert(record)
       :remove(position) => ordering.remove(position)
       :replace(position, record) => ordering.replace(position, record)
@@ -94,5 +96,19 @@ test "nor does it tie with one that the same call replaces" {
   expect_calls(
     [:replace_all([(0, di), (2, flo)])],
     ["department of new Di", "department of new Flo", "hired of new Flo"],
+  )
+}
+
+test "reversing computes no key" {
+  expect_calls([:reverse(0)], [], hires())
+  expect_calls([:reverse(1), :reverse(1)], [], hires())
+  expect_calls([:then_by_name, :reverse(2)], [], hires())
+}
+
+test "a reversed key keeps its values for later inserts" {
+  expect_calls(
+    [:reverse(0), :reverse(1), :insert(employee("Gus", "Legal", "2022-01-01"))],
+    ["department of Gus", "hired of Gus", "hired of Flo"],
+    hires(),
   )
 }
