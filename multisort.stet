@@ -24,7 +24,7 @@ import ./removal {
   are_emptied, drop_empty_rows, emptying_keeps_order, old_numbers_keep_order, picks, remove_rows,
   renumbering_keeps_order, rise_below, take_records,
 }
-import ./reversal { reverse_groups, split_ties }
+import ./reversal { reverse_groups }
 import ./rule { Comparison, Rule }
 
 pub type Direction = rule.Direction
@@ -308,8 +308,7 @@ pub fn Ordering.reverse(edit self, index: Int) -> ignorable Direction {
   require 0 <= index < @keys.size
 
   in_group = @tie_marks(index)
-  var in_run = copy in_group
-  split_ties(edit in_run, @rows, @keys[index].column)
+  in_run = @next_tie_marks(in_group, index)
   reverse_groups(edit @rows, edit @is_tied, in_group, in_run, @keys[index].column)
   @keys[index].column.reverse()
   @keys[index].column.criterion.rule.direction
@@ -318,8 +317,16 @@ pub fn Ordering.reverse(edit self, index: Int) -> ignorable Direction {
 // Says whether each row ties with the one before it on the first `count` keys.
 fn Ordering.tie_marks(self, count: Int) -> List<Bool> {
   var is_tied = List.filled_by(@size(), position => position > 0)
-  for key in @keys[..count] { split_ties(edit is_tied, @rows, key.column) }
+  for index in 0..count { is_tied = @next_tie_marks(is_tied, index) }
   is_tied
+}
+
+// Turns the marks for the keys before an index into the marks for that key too.
+fn Ordering.next_tie_marks(self, is_tied: [Bool], index: Int) -> List<Bool> {
+  if index == @keys.size - 1 { return @is_tied }
+
+  column = @keys[index].column
+  List.filled_by(@size(), at => is_tied[at] and column.compare(@rows[at - 1], @rows[at]) == :tied)
 }
 
 // Adds a record where the keys put it, after any that it ties with, and returns its position. The

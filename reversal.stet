@@ -7,15 +7,6 @@
 import ./cache { Row }
 import ./column { Column }
 
-// Splits each marked tie where the next key separates its rows, which are sorted by that key.
-internal fn split_ties<T>(edit is_tied: [Bool], rows: [Row], column: Column<T>) {
-  for at in 1..rows.size {
-    if is_tied[at] {
-      is_tied[at] = column.compare(rows[at - 1], rows[at]) == :tied
-    }
-  }
-}
-
 // Puts the runs of each group in the opposite order, apart from a run of missing values.
 internal fn reverse_groups<T>(
   edit rows: [Row],

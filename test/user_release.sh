@@ -38,9 +38,12 @@ fn main() {
   ordering.replace(0, 9)
   ordering.replace_all([(0, 10)])
   Console.print("{ordering.sorted()} {ordering.find(8) else -1}")
+  direction = ordering.reverse(0)
+  Console.print("{direction} {ordering.sorted()}")
 }
 END
 
 stet release
 test "$(out/main)" = "[6, 2, 4, 8, 0, 7, 3, 5, 1]
-[10, 3, 5, 9] 3"
+[10, 3, 5, 9] 3
+descending [3, 5, 9, 10]"
