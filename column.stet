@@ -26,6 +26,12 @@ pub type Column<T> {
       }
     }
   }
+  claim every row: Row {
+    if @sources.get(row) is some(record) {
+      ask_about(@lacks_value, row) returns _
+        and ask_about(@lacks_value, row) == @criterion.is_missing(record)
+    }
+  }
   // Only reversing changes the criterion, and a change affects just the rows that it should.
   claim every change: Change {
     every records: List<T?> {
@@ -117,7 +123,11 @@ pub fn Column.compare(self, a: Row, b: Row) -> Comparison {
 }
 
 // True if the key has no value for a row, which has to have been filled.
-pub fn Column.is_missing(self, row: Row) -> Bool { @lacks_value(row) }
+pub fn Column.is_missing(self, row: Row) -> Bool {
+  claim if @sources.get(row) is some(record) { result == @criterion.is_missing(record) }
+
+  @lacks_value(row)
+}
 
 // Sorts the rows in `start..end`, which the earlier keys left tied. Those that still tie stay in
 // input order.
@@ -331,6 +341,8 @@ fn changed<T, K: Ordered + Copy + Owned>(
 
 // To a proof, this is none if the comparison panics.
 fn ask(comparer: fn(Row, Row) -> Comparison, a: Row, b: Row) -> Comparison? { comparer(a, b) }
+
+fn ask_about(test: fn(Row) -> Bool, row: Row) -> Bool? { test(row) }
 
 spec fn criterion_after<T>(change: Change, before: Criterion<T>) -> Criterion<T> {
   if change == :reverse { before.reversed() } else { before }

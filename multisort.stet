@@ -24,7 +24,7 @@ import ./removal {
   are_emptied, drop_empty_rows, emptying_keeps_order, old_numbers_keep_order, picks, remove_rows,
   renumbering_keeps_order, rise_below, take_records,
 }
-import ./reversal { reverse_groups }
+import ./reversal { reversal_is_sound, reversal_of, reverse_groups, reverses, reversing_keeps_ties }
 import ./rule { Comparison, Rule }
 
 pub type Direction = rule.Direction
@@ -84,6 +84,20 @@ internal spec fn Ordering.next_index(self) -> Int { @indexes.at(@records.size) }
 // True if the two have the same keys, by the same names.
 internal spec fn Ordering.has_keys_of(self, other: Ordering<T>) -> Bool {
   are_same_keys(@keys, other.keys)
+}
+
+// True if the two have the same keys, key values, records, input indexes, order and ties.
+internal spec fn Ordering.is_same_as(self, other: Ordering<T>) -> Bool {
+  @has_keys_of(other)
+    and have_same_values(@keys, other.keys)
+    and identical(@records, other.records)
+    and @indexes == other.indexes
+    and @rows == other.rows
+    and @is_tied == other.is_tied
+}
+
+spec fn have_same_values<T>(a: [NamedKey<T>], b: [NamedKey<T>]) -> Bool {
+  a.size == b.size and every at, key in a { identical(key.column.sources, b[at].column.sources) }
 }
 
 spec fn are_same_keys<T>(a: [NamedKey<T>], b: [NamedKey<T>]) -> Bool {
@@ -306,26 +320,75 @@ fn split<T>(
 // computed.
 pub fn Ordering.reverse(edit self, index: Int) -> ignorable Direction {
   require 0 <= index < @keys.size
+  claim reverses(@chain(), (old self).chain(), index) and names_of(@keys) == names_of(old @keys)
+  claim result == @chain()[index].rule.direction
+  claim identical(@records, old @records)
+    and @indexes == old @indexes
+    and @size() == (old self).size()
+  claim have_same_values(@keys, old @keys)
 
   in_group = @tie_marks(index)
   in_run = @next_tie_marks(in_group, index)
-  reverse_groups(edit @rows, edit @is_tied, in_group, in_run, @keys[index].column)
-  @keys[index].column.reverse()
-  @keys[index].column.criterion.rule.direction
+  reverse_key(edit @keys, index, proof_only(@records))
+  proof reversal_is_sound(chain_of(@keys), chain_of(old @keys), index, @records)
+  spec step = reversal_of(chain_of(@keys), chain_of(old @keys), index, @records)
+  prove identical(chain_of(@keys)[..index], chain_of(old @keys)[..index])
+  column = @keys[index].column
+  reverse_groups(edit @rows, edit @is_tied, in_group, in_run, column, proof_only(step))
+  column.criterion.rule.direction
+}
+
+fn reverse_key<T>(edit keys: [NamedKey<T>], index: Int, records: ProofOnly<List<T?>>) {
+  proved require 0 <= index < keys.size, are_filled(keys, records)
+  claim reverses(chain_of(keys), chain_of(old keys), index) and names_of(keys) == names_of(old keys)
+  claim have_same_values(keys, old keys) and are_filled(keys, records)
+
+  keys[index].column.reverse()
+  prove reverses(chain_of(keys), chain_of(old keys), index)
+  prove every at, key in keys {
+    key.column.is_filled_for(records, ranks_by(chain_of(keys)[..at], records))
+  } by {
+    reversing_keeps_ties(chain_of(keys), chain_of(old keys), index, at, records)
+  }
 }
 
 // Says whether each row ties with the one before it on the first `count` keys.
 fn Ordering.tie_marks(self, count: Int) -> List<Bool> {
+  proved require 0 <= count <= @keys.size
+  claim ranks_by(@chain()[..count], @records).marks_ties(@rows, result)
+
   var is_tied = List.filled_by(@size(), position => position > 0)
-  for index in 0..count { is_tied = @next_tie_marks(is_tied, index) }
+  proof no_keys_tie_all(@chain()[..0], @records)
+  for index in 0..count {
+    invariant ranks_by(@chain()[..index], @records).marks_ties(@rows, is_tied)
+
+    is_tied = @next_tie_marks(is_tied, index)
+  }
+
   is_tied
 }
 
 // Turns the marks for the keys before an index into the marks for that key too.
 fn Ordering.next_tie_marks(self, is_tied: [Bool], index: Int) -> List<Bool> {
+  proved require 0 <= index < @keys.size
+  proved require ranks_by(@chain()[..index], @records).marks_ties(@rows, is_tied)
+  claim ranks_by(@chain()[..index + 1], @records).marks_ties(@rows, result)
+
+  prove identical(@chain()[..@keys.size], @chain())
   if index == @keys.size - 1 { return @is_tied }
 
   column = @keys[index].column
+  spec fine = ranks_by(@chain()[..index + 1], @records)
+  prove identical(@chain()[..index] + [column.criterion], @chain()[..index + 1])
+  proof filled_column_breaks_ties(column, @chain()[..index], @records)
+  prove every at in 1..@size() {
+    if is_tied[at] {
+      column.verdict(@rows[at - 1], @rows[at]) == fine.compare(@rows[at - 1], @rows[at])
+    } else {
+      fine.at(@rows[at - 1]) != fine.at(@rows[at])
+    }
+  }
+
   List.filled_by(@size(), at => is_tied[at] and column.compare(@rows[at - 1], @rows[at]) == :tied)
 }
 

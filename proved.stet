@@ -208,6 +208,16 @@ fn agree_about(one: Ordering<Sample>, other: Ordering<Sample>, a: Int, b: Int) -
       == other.ties().any(tie => tie.start <= a and b < tie.end)
 }
 
+// Reversing the same key twice in a row leaves any table as it was.
+pub fn reverse_twice(edit table: Ordering<Sample>, key: Int) {
+  claim table.is_same_as(old table)
+
+  table.reverse(key)
+  table.reverse(key)
+  prove table.has_keys_of(old table)
+  proof multisort.there_is_one_order(table, old table)
+}
+
 fn itself(reading: F64) -> F64 { reading }
 
 // NaNs go where missing values do, and leave the numbers in order.

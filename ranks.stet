@@ -7,7 +7,7 @@ import ./rule { Comparison }
 
 // A rank for each row. A lower one goes first, and equal ones tie. It holds what the ranks are
 // worked out from, because a proof-only value can't be made by calling a key, which might panic.
-pub spec type Ranks<T> { chain: List<Criterion<T>>, records: List<T?> }
+pub spec type Ranks<T> { chain: List<Criterion<T>>, pub readonly records: List<T?> }
 
 pub spec fn Ranks.size(self) -> Int { @records.size }
 
