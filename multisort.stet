@@ -86,6 +86,10 @@ internal spec fn Ordering.has_keys_of(self, other: Ordering<T>) -> Bool {
   are_same_keys(@keys, other.keys)
 }
 
+internal spec fn Ordering.has_names_of(self, other: Ordering<T>) -> Bool {
+  names_of(@keys) == names_of(other.keys)
+}
+
 // True if the two have the same keys, key values, records, input indexes, order and ties.
 internal spec fn Ordering.is_same_as(self, other: Ordering<T>) -> Bool {
   @has_keys_of(other)
@@ -320,7 +324,7 @@ fn split<T>(
 // computed.
 pub fn Ordering.reverse(edit self, index: Int) -> ignorable Direction {
   require 0 <= index < @keys.size
-  claim reverses(@chain(), (old self).chain(), index) and names_of(@keys) == names_of(old @keys)
+  claim reverses(@chain(), (old self).chain(), index) and @has_names_of(old self)
   claim result == @chain()[index].rule.direction
   claim identical(@records, old @records)
     and @indexes == old @indexes

@@ -84,7 +84,7 @@ pub fn inserting_is_like_sorting(
   inserted.sorted() == at_once.sorted()
 }
 
-// One call that changes which records a table has.
+// One call that changes which records a table has, or the direction of one of its keys.
 pub type Edit =
   | insert(Sample)
   | insert_all(List<Sample>)
@@ -92,6 +92,7 @@ pub type Edit =
   | remove_all(List<Int>)
   | replace(Int, Sample)
   | replace_all(List<(Int, Sample)>)
+  | reverse(Int)
 
 fn make(edit table: Ordering<Sample>, change: Edit) {
   match change {
@@ -101,6 +102,7 @@ fn make(edit table: Ordering<Sample>, change: Edit) {
     :remove_all(positions) => table.remove_all(positions)
     :replace(position, sample) => table.replace(position, sample)
     :replace_all(changes) => table.replace_all(changes)
+    :reverse(key) => table.reverse(key)
   }
 }
 
@@ -121,7 +123,7 @@ pub fn index_follows_record(take table: Ordering<Sample>, change: Edit, index: I
   make(edit table, change)
   after = look_up(table, index)
   match change {
-    :insert(_) | :insert_all(_) => after == before
+    :insert(_) | :insert_all(_) | :reverse(_) => after == before
     :remove(at) => after == if at == position { none } else { before }
     :remove_all(asked) => after == if asked.has(position) { none } else { before }
     :replace(at, sample) => after == if at == position { some(sample) } else { before }
@@ -150,7 +152,8 @@ pub fn removed_index_stays_unused(
 }
 
 // After any edits, a table is what you'd get by sorting afresh the records that are still there, in
-// the order of their input indexes. That goes for the tie and the deciding key of any two rows too.
+// the order of their input indexes, and with the directions that the keys now have. That goes for
+// the tie and the deciding key of any two rows too.
 pub fn editing_is_like_sorting(
   first: List<Sample>,
   edits: [Edit],
@@ -164,13 +167,26 @@ pub fn editing_is_like_sorting(
   var edited = Ordering(first), given = first.size
   edited.then_by_optional("number", number, direction, missing)
   edited.then_by("text", text, direction, missing)
+  var by_number = direction, by_text = direction
   spec unedited = edited
+  spec chain = edited.chain()
   for change in edits {
-    invariant edited.has_keys_of(unedited) and edited.next_index() == given
+    invariant edited.has_names_of(unedited) and edited.next_index() == given
+    invariant edited.chain().size == 2
+    invariant identical(
+      edited.chain()[0],
+      if by_number == direction { chain[0] } else { chain[0].reversed() },
+    )
+    invariant identical(
+      edited.chain()[1],
+      if by_text == direction { chain[1] } else { chain[1].reversed() },
+    )
 
     make(edit edited, change)
     if change is :insert(_) { given += 1 }
     if change is :insert_all(samples) { given += samples.size }
+    if change is :reverse(0) { by_number = opposite(by_number) }
+    if change is :reverse(1) { by_text = opposite(by_text) }
   }
 
   var remaining = List<Sample>()
@@ -188,11 +204,18 @@ pub fn editing_is_like_sorting(
   }
 
   var fresh = Ordering(remaining)
-  fresh.then_by_optional("number", number, direction, missing)
-  fresh.then_by("text", text, direction, missing)
+  fresh.then_by_optional("number", number, by_number, missing)
+  fresh.then_by("text", text, by_text, missing)
+  prove identical(fresh.chain()[0], edited.chain()[0])
+    and identical(fresh.chain()[1], edited.chain()[1])
   prove fresh.has_keys_of(edited)
   proof multisort.edits_leave_no_trace(edited, fresh, indexes)
   edited.sorted() == fresh.sorted() and agree_about(edited, fresh, a, b)
+}
+
+table opposite(direction: Direction) -> Direction {
+  :ascending  => :descending
+  :descending => :ascending
 }
 
 // True if the two say the same of whether positions a and b tie, and of the key between them.
