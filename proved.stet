@@ -237,7 +237,6 @@ pub fn reverse_twice(edit table: Ordering<Sample>, key: Int) {
 
   table.reverse(key)
   table.reverse(key)
-  prove table.has_keys_of(old table)
   proof multisort.there_is_one_order(table, old table)
 }
 

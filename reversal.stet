@@ -386,12 +386,6 @@ pub proof fn reversal_is_sound<T>(
       only_its_decisions_change(after, before, index, before.size, x, y)
       later_keys_never_overrule(before, index + 1, x, y)
       prove identical(after[..before.size], after) and identical(before[..before.size], before)
-      prove compare_by(before[..index + 1], x, y)
-        == if compare_by(before[..index], x, y) == :tied {
-          before[index].compare(x, y)
-        } else {
-          compare_by(before[..index], x, y)
-        }
 
       prove step.groups.compare(a, b) == compare_by(before[..index], x, y)
       prove step.runs.compare(a, b) == compare_by(before[..index + 1], x, y)
@@ -424,8 +418,6 @@ proof fn only_its_decisions_change<T>(
 
   if count > 0 {
     only_its_decisions_change(after, before, index, count - 1, a, b)
-    prove identical(after[..count][..count - 1], after[..count - 1])
-    prove identical(before[..count][..count - 1], before[..count - 1])
   }
 }
 
