@@ -1,7 +1,7 @@
 # multisort
 A Stet package for stable sorting by a chain of typed keys, each with its own direction and place
 for missing values. It tells you which ties remain and which key decided between any two rows, and
-it can insert, remove and replace records in an ordering that you already have.
+it can insert, remove and replace records, or reverse a key, in an ordering that you already have.
 
 Add it to your project with `stet add DIR acme/multisort`, where DIR is this folder.
 
@@ -33,6 +33,10 @@ test "by department, then by newest hire, with blank dates last" {
   expect table.remove(0).name == "Cy"
   expect table.replace(2, Employee { name: "Di", department: "Legal", hired: none }) == 0
   expect table.find(3) == 0 and table.find(2) is none
+
+  // A second click on the first key's heading.
+  expect table.reverse(0) == :descending
+  expect table.sorted().map(employee => employee.name) == ["Bo", "Ann", "Di"]
 }
 ```
 
@@ -51,6 +55,7 @@ life, and is never given out again, so use it to keep track of a selected row.
 | `Ordering(records)` | Takes a list of records. They start in input order, all tied. |
 | `then_by(name, key, direction, missing)` | Sorts each group that's still tied by `key`. `direction` is `:ascending` (the default) or `:descending`. `missing` is `:last` (the default) or `:first`. |
 | `then_by_optional(…)` | The same, for a key that returns none when a value is missing. |
+| `reverse(index)` | Gives the key with that index the other direction, moves the rows to match, and returns the new direction. An index that no key has panics. |
 | `sorted()` | Returns a copy of the records, in order. |
 | `size()`, `at(position)` | Read the records in order without copying them. |
 | `input_index(position)` | Returns the input index of the record that's there. |
@@ -74,8 +79,10 @@ life, and is never given out again, so use it to keep track of a selected row.
   give it more arguments, write `distance(_, origin)`.
 - A key is computed at most once for a record, and only if the earlier keys left that record tied.
   Its value is kept, so put a costly key late in the chain, where few records will need it.
-- Removing and finding compute no key. A replacement counts as a new record, and one that has gone
-  ties with nothing. A record that stays keeps its values, even if it's no longer tied.
+- Removing, finding and reversing compute no key. A replacement counts as a new record, and one that
+  has gone ties with nothing. A record that stays keeps its values, even if it's no longer tied.
+- A reversed key sorts as if you had given it the other direction, for later inserts too. So rows that
+  it ties keep their order, and missing values stay at the end that you asked for.
 - Missing values tie with each other, so the next key sorts them. A NaN counts as missing, and so
   does a whole tuple, list or record that holds one. So make a float that may be NaN a key of its own.
 - Texts compare by their bytes. To ignore case, have the key return `unicode.lower(name)`.
@@ -86,6 +93,10 @@ Sorting a million rows by three keys takes about 1.5 s, and inserting one row am
 few microseconds. Removing one takes about 0.2 ms, replacing one about 0.4 ms, and finding one, by a
 binary search, about a microsecond (test/large_edits.stet).
 
+Reversing a key sorts nothing. It makes a pass over the rows for that key and for each one before it,
+with two bytes a row of working memory. For a million rows and three keys, that takes from a twentieth
+of the sort's time, for the first key, to a tenth for the last (test/large_reversals.stet).
+
 The ordering lets go of a removed or replaced record, and of its key values, at once. A removed row
 leaves empty slots behind: one the size of a record and one the size of each key's value, not
 counting anything that those owned, such as a Text's bytes. Once the empty rows outnumber the others,
@@ -94,7 +105,7 @@ that's left takes 8 bytes more, for its input index. So a table's memory and spe
 now, and not on how many rows have passed through it.
 
 ## What's proved
-After any keys, inserts, removals and replacements, in any order:
+After any keys, inserts, removals, replacements and reversals, in any order:
 - `sorted()` returns every record that's still there, exactly once. `at`, `input_index` and `find`
   agree with it.
 - Any two rows are in the order of the first key on which they differ, by that key's direction.
@@ -108,6 +119,9 @@ After any keys, inserts, removals and replacements, in any order:
   returns the positions that they're now at.
 - Removing takes out just the records asked for, and returns them in the order asked. Replacing
   changes just the records asked for, and returns the positions that the new ones are now at.
+- Reversing changes just that key's direction, and returns the new one. The records, their input
+  indexes, the keys' names and the values that are held all stay the same. Doing it twice in a row
+  leaves the table as it was.
 - An input index leads to the same record, or its replacement, until you remove it, and to none
   after that.
 - The ordering holds a key's value for each record that the earlier keys leave tied, and it's the
@@ -116,8 +130,9 @@ After any keys, inserts, removals and replacements, in any order:
 
 "In order" means by what your keys would return if they were called afresh (criterion.stet), so the
 caches are covered too. proved.stet states the order again for some sample keys, in plain terms that
-share no code with the package. For those keys it also proves that any list of edits leaves the
-order, ties and deciding keys that you'd get by sorting afresh the records that are still there.
+share no code with the package. For those keys it also proves that any list of edits and
+reversals leaves the order, ties and deciding keys that you'd get by sorting afresh the records that
+are still there, with the directions that the keys now have.
 
 ### Where the proofs stop
 - They're about calls that return. It isn't proved that a call never panics.
@@ -130,7 +145,7 @@ order, ties and deciding keys that you'd get by sorting afresh the records that 
   tests/key_calls.tests counts the calls after every step, on small generated tables.
 - That valid calls don't panic. The tests compare them with a plain model on generated records, keys
   and edits (tests/against_model.tests), and with std's sort on a million rows (test/large.stet and
-  test/large_edits.stet).
+  test/large_edits.stet). test/large_reversals.stet compares a million reversed rows with a fresh sort.
 - Keys of other types, such as Bools, Decimals, tuples and records. test/user_release.sh releases and
   runs a program with such keys, and tests/key_types.tests puts NaNs inside tuples, lists and records.
 - That nothing still holds a removed or replaced record, or its key values (tests/letting_go.tests).
@@ -139,5 +154,6 @@ order, ties and deciding keys that you'd get by sorting afresh the records that 
   tests/costs.tests compares the bytes allocated, and not the time.
 
 ## What's checked at run time
-A position's range is checked on every call, and so is that a call for many gives none twice.
-tests/positions.tests tries each call just inside and outside its range.
+A position's range is checked on every call, and so is that a call for many gives none twice. The
+index of a key to reverse is checked too. tests/positions.tests tries each call just inside and
+outside its range.
