@@ -1,0 +1,39 @@
+# Reviews
+
+## 2027-01-07, at e9c166e
+No bug was found.
+
+### What was tried
+Each of these was a program that had added the package, as a user's would.
+- About 800,000 random calls of every kind, each checked against a separate model for the order,
+  ties, deciding keys and input indexes. The tables started with up to 140,000 rows, and had up to
+  seven keys, many ties, missing values and NaNs. Some were emptied, or went back to an earlier copy.
+- Counting a key's calls through 300 batch edits and reversals. None of 107,309 was repeated, or was
+  for a record that the earlier keys didn't leave tied.
+- Records that are optional, borrowed, unique, empty or themselves orderings, and a table that was
+  given its own records again. Copies of one table, edited by eight tasks at once.
+- Thirteen types of key, with values such as the largest u64 and i128, infinities, the years 1 and
+  9999, and a Text that holds a zero byte. Five programs with such keys or records were released too.
+- Times for a million rows that are sorted, shuffled, in pairs or all tied, with 1 to 300 keys, and
+  for adding and removing a million rows one by one. README.md's example passes, and its times are
+  about right.
+
+### For the owner to decide
+README.md or NOTES.md names the first three, so they aren't counted as bugs.
+1. **A NaN inside a tuple splits a group, with no warning.** Sort (Sales, NaN), (Sales, 1),
+   (Design, NaN) and (Design, 2) by one key that returns the pair. The order is (Design, 2),
+   (Sales, 1), (Sales, NaN), (Design, NaN), and the last two are reported as a tie, though their
+   departments differ. A user would expect each beside its own department, as two keys would give.
+2. **Reversing a table's only key doesn't always turn it upside down,** as TICKET.md says it does.
+   Ann (1), Bo (1), Cy (2), Di (blank) becomes Cy, Ann, Bo, Di. That's what SPEC.md asks for, and
+   it's the open question in NOTES.md.
+3. **A very large key value stops the program.** Sorting three rows by a key that returns
+   `[Int; 16384]` ends with "stopped: Depth". Half that size works, and so does the same value in a
+   `Frozen`, as README.md advises. In a program with tasks, 1 KB already gets a warning about the stack.
+4. **Long key values make single edits slow,** which README.md doesn't say. It gives "a few
+   microseconds" for a row that goes at the end. With Texts of 100 KB as the key's values, adding
+   2,000 rows at the end took 2.7 s one by one, against 0.07 s at once, or 0.08 s one by one with each
+   value in a `Frozen`. With Texts of 1 KB, replacing the last row took about 25 microseconds.
+5. **Reversing can take a third of the sort's time,** where NOTES.md says "a small part". That was
+   50 ms against 147 ms, for the first of two keys, on 100,000 equal Texts of 4 KB, each in a `Frozen`.
+   Without the `Frozen` it was a fifth, and in every other table a tenth or less.
