@@ -111,34 +111,38 @@ After any keys, inserts, removals, replacements and reversals, in any order:
 - Any two rows are in the order of the first key on which they differ, by that key's direction.
   Missing values and NaNs go where you asked, in either direction.
 - Rows that tie on every key are in the order of their input indexes.
-- Two rows are in the same group of `ties()` just if they tie on every key. The groups are in order,
-  and each has at least two rows.
-- `deciding_key` gives the name and index of the first key on which two rows differ, and is none
-  just if there's no such key.
+- `ties()` groups the rows that tie on every key, and no others. The groups are in order, and each
+  has at least two rows.
+- `deciding_key` gives the name and index of the first key on which two rows differ, or none if they
+  tie on every key.
 - Inserting records gives the order and the ties that they'd have had at the end of the input, and
   returns the positions that they're now at.
 - Removing takes out just the records asked for, and returns them in the order asked. Replacing
   changes just the records asked for, and returns the positions that the new ones are now at.
-- Reversing changes just that key's direction, and returns the new one. The records, their input
-  indexes, the keys' names and the values that are held all stay the same. Doing it twice in a row
+- Reversing a key gives it the other direction, and returns that. The other keys, the names, the
+  records, their input indexes and their stored key values all stay the same. Doing it twice in a row
   leaves the table as it was.
 - An input index leads to the same record, or its replacement, until you remove it, and to none
   after that.
-- The ordering holds a key's value for each record that the earlier keys leave tied, and it's the
-  value that the key returned. A call only adds values for records that are tied when it ends, and
-  only drops those of the records that it removes or replaces. None is held for one that has gone.
+- A key's value is stored for a record once the earlier keys leave that record tied, and not before.
+  It stays until you remove or replace the record, and no longer. That the key is *called* just once
+  for it is only tested.
 
-"In order" means by what your keys would return if they were called afresh (criterion.stet), so the
-caches are covered too. proved.stet states the order again for some sample keys, in plain terms that
-share no code with the package. For those keys it also proves that any list of edits and
-reversals leaves the order, ties and deciding keys that you'd get by sorting afresh the records that
-are still there, with the directions that the keys now have.
+These rules go by what the keys would return if they were called afresh (criterion.stet), so a stale
+stored value can't put a row in the wrong place.
+
+proved.stet adds two proofs about a sample table, with a number key and a text key. One states the
+order again, in terms that share no code with the package. The other shows that any edits and
+reversals leave the same order, ties and deciding keys as sorting the remaining records afresh, with
+the directions that the keys now have.
 
 ### Where the proofs stop
 - They're about calls that return. It isn't proved that a call never panics.
-- They're checked for the key types that this project's programs use: Int, Text, F64 and Date.
+- They're checked with this project's own records and key functions, whose values are Ints, Texts,
+  F64s and Dates. Yours run through the same code, but adding the package doesn't prove it for them.
+  To have that, put a claim on a function of yours that calls it (`stet doc PROVE-MORE.library`).
 - They rely on std's claims for its sort and its binary search.
-- They see which values are stored, and not how often a key is called, or what memory is freed.
+- They say nothing about time, or about what memory is freed.
 
 ## What's only tested
 - That a key is called just once for each value that's stored, and at no other time.
@@ -146,6 +150,7 @@ are still there, with the directions that the keys now have.
 - That valid calls don't panic. The tests compare them with a plain model on generated records, keys
   and edits (tests/against_model.tests), and with std's sort on a million rows (test/large.stet and
   test/large_edits.stet). test/large_reversals.stet compares a million reversed rows with a fresh sort.
+- That a key ascends, with missing values last, unless you say otherwise (tests/sorting.tests).
 - Keys of other types, such as Bools, Decimals, tuples and records. test/user_release.sh releases and
   runs a program with such keys, and tests/key_types.tests puts NaNs inside tuples, lists and records.
 - That nothing still holds a removed or replaced record, or its key values (tests/letting_go.tests).
