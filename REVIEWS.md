@@ -37,3 +37,37 @@ README.md or NOTES.md names the first three, so they aren't counted as bugs.
 5. **Reversing can take a third of the sort's time,** where NOTES.md says "a small part". That was
    50 ms against 147 ms, for the first of two keys, on 100,000 equal Texts of 4 KB, each in a `Frozen`.
    Without the `Frozen` it was a fifth, and in every other table a tenth or less.
+
+## 2027-01-07, a second review, at e9be3ae
+No bug was found. The code is the same as in the review above, so this one looked elsewhere.
+
+### What was tried
+- The package's tests as JavaScript, as Wasm and optimized. All that can run there pass. Emoji and
+  other Texts that UTF-16 would order differently, Ints past 2^53, and `find` of the largest and
+  smallest Int give the same answers natively, in JavaScript and in Wasm.
+- In those three too, 33 tables of about 256, 512, 65,536 and 131,072 rows, cut to just either side
+  of half, and then reversed and edited. Each matched std's sort.
+- A web page that keeps a table in its state, with clicks that reverse, edit, save and restore it.
+- Keys that could give a wrong order without warning: an optional passed to `then_by`, a record with
+  its own `equals`, a `big.Integer` and a variant. The compiler refuses each of them.
+- A key that panics in an insert or a replacement, under `shared_state`. The table is left as it was,
+  and no input index is used up.
+- A key that sorts by itself recursively, and keys that store a Map or a List of a million entries.
+  Records of 64 KB, records that own 1 MB, and key values just under 1 KB in a task and in Wasm.
+- The process's memory. It stays at 1.2 MB through three million edits of a table of 1,000 rows, and
+  doesn't grow as tables of 500,000 rows are each cut to ten and kept.
+
+### For the owner to decide
+The five above are still open. These two break no rule, so they aren't counted as bugs.
+1. **A small table takes about 12 KB for each key,** which README.md doesn't say. Keeping 20,000
+   tables of five rows, each sorted by two Texts and an Int, took 743 MB. The same 100,000 rows in one
+   table took 19 MB. Sorting five rows took about 13 microseconds, some 18 times as long as std's
+   `sorted_by`. That would hurt a user who keeps a table for each customer or each order.
+2. **A user's own claim that her list comes out sorted isn't proved.** README.md tells her to put a
+   claim on a function that calls the package. Take one that makes an `Ordering(items)`, calls
+   `then_by("price", price)` and returns `sorted()`. A claim about the result's size is proved, and the
+   ordering's own claims are then proved for her types. But
+   `every b in 0..result.size { every a in 0..b { result[a].price <= result[b].price } }` ends with
+   "no proof was found", whether the price is a Decimal or an Int. She can't copy the steps that
+   proved.stet uses for this, since `chain`, `compare_by` and `positions_follow_keys` are refused
+   outside the package. No other steps were tried.
