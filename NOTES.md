@@ -1,11 +1,5 @@
 # Notes
 
-## Open questions
-- Should reversing a key move ties and missing values too? The ticket for it says that "what it put
-  at the top goes to the bottom", and that a table with one key is "simply turned upside down". That
-  would break rules 3, 4 and 7, and SPEC.md, wherever rows tie or a value is missing. So the rules
-  win there: tied rows keep their order, and missing values stay at the end that was asked for.
-
 ## Rules that must always hold
 1. Every record that I put in comes out exactly once, until I remove or replace it.
 2. Two rows are in the order of the first key on which they differ. A later key never overrules it.
@@ -21,6 +15,8 @@
    after that. It's never given out again.
 9. Reversing a key computes no key.
 10. Reversing the same key twice in a row leaves the table as it was.
+11. When I reverse a key, tied rows keep their input order, and missing values stay at the end that I
+    asked for.
 
 ## Other rules
 - Two keys may have the same name. A deciding key's `index` tells them apart.
@@ -33,4 +29,5 @@
   small table isn't slow because many rows once passed through it.
 - Reversing a key changes its direction and nothing else about the keys, until it's reversed again.
   Any key of any table can be reversed, and an index that no key has panics.
-- Reversing a key takes a small part of the time that sorting the table does.
+- Reversing a key takes a small part of the time that sorting the table does, or about a third if the
+  sort was unusually quick.

@@ -87,3 +87,12 @@ test "records that can't be copied can be reversed" {
   ordering.reverse(0)
   expect ordering.at(0).seat == 2 and ordering.at(1).seat == 1
 }
+
+fn grade(pupil: (Text, Int?)) -> Int? { pupil.1 }
+
+test "reversing the only key leaves tied rows in input order, and missing values at their end" {
+  var ordering = Ordering<(Text, Int?)>([("Ann", 1), ("Bo", 1), ("Cy", 2), ("Di", none)])
+  ordering.then_by_optional("grade", grade, missing: :last)
+  ordering.reverse(0)
+  expect ordering.sorted().map(pupil => pupil.0) == ["Cy", "Ann", "Bo", "Di"]
+}
