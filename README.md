@@ -73,8 +73,8 @@ life, and is never given out again, so use it to keep track of a selected row.
 - A key returns any owned value that can be copied and has `<`: a number, a Text (not a Str), a
   Bool, a date, a tuple, or a record that `is Ordered`. Each key in a chain can have its own type,
   and the chain can be chosen while the program runs, as from clicks on a table's headings.
-- Values are kept in pages of 256, which are built on the stack. If a key returns an array or a record
-  of a kilobyte or more, put it in a `Frozen`.
+- A value may be large, such as an array of thousands of numbers. Values are kept on the heap, and a
+  call has only a few on the stack at a time, as an ordinary sort does.
 - A key is a named function and not a closure, because the ordering keeps it for later inserts. To
   give it more arguments, write `distance(_, origin)`.
 - A key is computed at most once for a record, and only if the earlier keys left that record tied.
@@ -92,6 +92,9 @@ Sorting a million rows by three keys takes about 1.5 s, and inserting one row am
 0.3 ms, since the rows after it have to move (test/large.stet). A row that goes at the end takes a
 few microseconds. Removing one takes about 0.2 ms, replacing one about 0.4 ms, and finding one, by a
 binary search, about a microsecond (test/large_edits.stet).
+
+A table's memory follows its size. One of five rows and three keys takes about 3 KB
+(test/small_tables.stet).
 
 Reversing a key sorts nothing. It makes a pass over the rows for that key and for each one before it,
 with two bytes a row of working memory. For a million rows and three keys, that takes from a twentieth
@@ -154,6 +157,8 @@ the directions that the keys now have.
 - Keys of other types, such as Bools, Decimals, tuples and records. test/user_release.sh releases and
   runs a program with such keys, and tests/key_types.tests puts NaNs inside tuples, lists and records.
 - That nothing still holds a removed or replaced record, or its key values (tests/letting_go.tests).
+- That a small table takes little memory (tests/memory.tests), and that large values fit on the stack
+  (tests/large_values.tests and test/large_values.sh).
 - That a row at the end is about as cheap to add, replace or remove in a million rows as in a
   thousand, and that a small table is as cheap after many rows have passed through it.
   tests/costs.tests compares the bytes allocated, and not the time.

@@ -6,35 +6,51 @@ import ./rule { answer, comparable }
 pub type Row = Int
 
 const page_size = 256
-const pages_in_book = 256
-const book_size = page_size * pages_in_book
+const pages_in_book = 128
 
 type Slot<K: Owned> = unknown | known(K?)
-type Page<K: Owned> = Frozen<[Slot<K>; page_size]>
-type Book<K: Owned> = Frozen<[Page<K>; pages_in_book]>
+
+// The slots are in a List, since an array would be built on the stack, however large they are.
+type Page<K: Owned> = Frozen<List<Slot<K>>>
+type Book<K: Owned> = Frozen<List<Page<K>>>
 
 // A column has to copy its cache in order to change it (see column.stet). So the slots are in
 // shared pages, and the pages in shared books. Only those that change are really copied, along with
-// the list of books, which stays short.
+// the list of books, which stays short. Each grows only when a row needs it to.
 pub type Cache<K: Owned> { books: List<Book<K>> = [] }
 
 pub fn Cache.new() -> Cache<K> { Cache {} }
 
-fn Cache.slot(self, row: Row) -> read Slot<K> {
-  @books[row / book_size][row % book_size / page_size][row % page_size]
+// Pages are numbered from 0, through all of the books.
+fn Cache.has_page(self, number: Size) -> Bool {
+  number / pages_in_book < @books.size
+    and number % pages_in_book < @books[number / pages_in_book].size
+}
+
+fn Cache.page(self, number: Size) -> read Page<K> {
+  @books[number / pages_in_book][number % pages_in_book]
+}
+
+spec fn Cache.slot(self, row: Row) -> Slot<K> {
+  number = row / page_size
+  book = @books.get(number / pages_in_book) else return :unknown
+  page = book.get(number % pages_in_book) else return :unknown
+  page.get(row % page_size) else :unknown
 }
 
 pub fn Cache.has(self, row: Row) -> Bool {
   require row >= 0
+  claim result == (@slot(row) is :known(_))
 
-  row / book_size < @books.size and @slot(row) is :known(_)
+  @has_page(row / page_size) and @page(row / page_size).get(row % page_size) is :known(_)
 }
 
 // Returns the row's value, or none if that's missing.
 pub fn Cache.value(self, row: Row) -> read K? {
+  require row >= 0
   claim @holds(row, result)
 
-  match @slot(row) {
+  match @page(row / page_size)[row % page_size] {
     :known(value) => value
     :unknown => panic("a row's key is computed before the row is compared")
   }
@@ -100,14 +116,10 @@ pub fn Cache.renumbered<K: Copy + Owned>(self, rows: [Row]) -> Cache<K> {
 
   var moved = Cache<K>.new()
   for at, row in rows {
-    if @has(row) { moved.set(at, @slot(row)) }
+    if @has(row) { moved.set(at, :known(@value(row))) }
   }
 
   moved
-}
-
-fn blank_book<K: Copy + Owned>() -> Book<K> {
-  Frozen.of([Frozen.of([Slot<K>.unknown; page_size]); pages_in_book])
 }
 
 // This is the only place where a key is called.
@@ -118,10 +130,27 @@ fn Cache.compute<K: Ordered + Copy + Owned>(edit self, row: Row, key: fn(Row) ->
 }
 
 fn Cache.set<K: Copy + Owned>(edit self, row: Row, take slot: Slot<K>) {
-  if row / book_size >= @books.size { @books.grow_to(row / book_size + 1, blank_book<K>()) }
-  @books[row / book_size].edit_value(book => {
-    book[row % book_size / page_size].edit_value(
-      page => swap(edit page[row % page_size], edit slot)
-    )
+  require row >= 0
+  claim every other: Row {
+    if other >= 0 {
+      identical(@slot(other), if other == row { old slot } else { (old self).slot(other) })
+    }
+  }
+
+  // Only the first page grows bit by bit. Any other is small beside the rows before it.
+  size = if row < page_size { row + 1 } else { page_size }
+  @edit_page(row / page_size, page => page.edit_value(slots => {
+    slots.grow_to(size, :unknown)
+    swap(edit slots[row % page_size], edit slot)
+  }))
+}
+
+fn Cache.edit_page<K: Copy + Owned>(edit self, number: Size, change: nonblocking fn(edit Page<K>)) {
+  book = number / pages_in_book
+  place = number % pages_in_book
+  if book >= @books.size { @books.grow_to(book + 1, Frozen.of([])) }
+  @books[book].edit_value(pages => {
+    if place >= pages.size { pages.grow_to(place + 1, Frozen.of([])) }
+    change(edit pages[place])
   })
 }

@@ -1,3 +1,5 @@
+const book_size = page_size * pages_in_book
+
 const edges = [
   page_size,
   2 * page_size,

@@ -49,3 +49,15 @@ test "a record that's none isn't taken for a removed one" {
   expect ordering.remove(1) is none
   expect ordering.sorted() == [2, none] and ordering.find(0) is none and ordering.find(2) == 1
 }
+
+fn number_of(number: Int) -> Int { number }
+
+test "a table that grew one row at a time can be cut to five, and grow again" {
+  set_time_limit(120s)
+  var ordering = Ordering<Int>([])
+  ordering.then_by("number", number_of)
+  for number in 0..70_000 { expect ordering.insert(number) == number }
+  ordering.remove_all(List.filled_by(69_995, position => position))
+  expect ordering.find(69_997) == 2
+  expect ordering.insert(0) == 0 and ordering.input_index(0) == 70_000
+}
