@@ -14,6 +14,7 @@ import ./rule { Comparison, Rule, answer }
 pub type Column<T> {
   comparer: fn(Row, Row) -> Comparison,
   lacks_value: fn(Row) -> Bool,
+  marker: Marker,
   changer: Changer<T>,
   pub readonly criterion: Criterion<T>,
   pub readonly sources: ProofOnly<Sources<T>>,
@@ -30,6 +31,14 @@ pub type Column<T> {
     if @sources.get(row) is some(record) {
       ask_about(@lacks_value, row) returns _
         and ask_about(@lacks_value, row) == @criterion.is_missing(record)
+    }
+  }
+  // Its marks agree with those comparisons.
+  claim every rows: List<Row> {
+    every is_tied: List<Bool> {
+      if @marker.apply(rows, is_tied) returns some(marks) {
+        narrows_ties(marks, is_tied, rows, @criterion, @sources)
+      }
     }
   }
   // Only reversing changes the criterion, and a change affects just the rows that it should.
@@ -54,6 +63,11 @@ type Changer<T> { function: fn(Change, [T?], [Row]) -> Column<T>? }
 fn Changer.apply(self, change: Change, records: [T?], rows: [Row]) -> Column<T>? {
   @function(change, records, rows)
 }
+
+// Its result is optional for the same reason.
+type Marker { function: fn([Row], [Bool]) -> List<Bool>? }
+
+fn Marker.apply(self, rows: [Row], is_tied: [Bool]) -> List<Bool>? { @function(rows, is_tied) }
 
 // The rows that have been filled, each with the record that its value came from.
 pub type Sources<T> = SpecMap<Row, T>
@@ -127,6 +141,14 @@ pub fn Column.is_missing(self, row: Row) -> Bool {
   claim if @sources.get(row) is some(record) { result == @criterion.is_missing(record) }
 
   @lacks_value(row)
+}
+
+// `is_tied` says which rows the earlier keys tie with the one before, and this returns which of
+// them this key ties too. It's quicker than a call of `compare` for each.
+pub fn Column.tie_marks(self, rows: [Row], is_tied: [Bool]) -> List<Bool> {
+  claim narrows_ties(result, is_tied, rows, @criterion, @sources)
+
+  @marker.apply(rows, is_tied) else panic("a marker always returns marks")
 }
 
 // Sorts the rows in `start..end`, which the earlier keys left tied. Those that still tie stay in
@@ -296,6 +318,7 @@ fn hide<T, K: Ordered + Copy + Owned>(take typed: Typed<T, K>) -> Column<T> {
   Column {
     comparer: compare_rows(_, _, state),
     lacks_value: lacks_value(_, state),
+    marker: Marker { function: tie_marks(_, _, state) },
     changer: Changer { function: changed(_, _, _, state) },
     criterion: state.criterion,
     sources: state.sources,
@@ -312,6 +335,30 @@ fn compare_rows<T, K: Ordered + Copy + Owned>(
 
 fn lacks_value<T, K: Ordered + Copy + Owned>(row: Row, typed: Frozen<Typed<T, K>>) -> Bool {
   typed.cache.value(row) is none
+}
+
+fn tie_marks<T, K: Ordered + Copy + Owned>(
+  rows: [Row],
+  is_tied: [Bool],
+  typed: Frozen<Typed<T, K>>,
+) -> List<Bool>? {
+  claim result is some(marks) and narrows_ties(marks, is_tied, rows, typed.criterion, typed.sources)
+
+  var marks = List.filled(rows.size, false)
+  var previous: read K? = none
+  for at in 1..rows.size {
+    invariant if at > 1 and is_tied.get(at - 1) == true {
+      typed.cache.holds(rows[at - 1], previous)
+    }
+
+    if not is_tied[at] { continue }
+    if at == 1 or not is_tied[at - 1] { previous = typed.cache.value(rows[at - 1]) }
+    value = typed.cache.value(rows[at])
+    marks[at] = value == previous
+    previous = value
+  }
+
+  marks
 }
 
 fn changed<T, K: Ordered + Copy + Owned>(
@@ -343,6 +390,24 @@ fn changed<T, K: Ordered + Copy + Owned>(
 fn ask(comparer: fn(Row, Row) -> Comparison, a: Row, b: Row) -> Comparison? { comparer(a, b) }
 
 fn ask_about(test: fn(Row) -> Bool, row: Row) -> Bool? { test(row) }
+
+// True if `after` marks just the rows that `before` does and that the criterion ties with the row
+// before. It says nothing of a marked row unless both have been filled.
+spec fn narrows_ties<T>(
+  after: [Bool],
+  before: [Bool],
+  rows: [Row],
+  criterion: Criterion<T>,
+  sources: Sources<T>,
+) -> Bool {
+  after.size == rows.size and every at in 0..rows.size {
+    if before.get(at) != true {
+      not after[at]
+    } else if at > 0 and sources.get(rows[at - 1]) is some(x) and sources.get(rows[at]) is some(y) {
+      after[at] == (criterion.compare(x, y) == :tied)
+    }
+  }
+}
 
 spec fn criterion_after<T>(change: Change, before: Criterion<T>) -> Criterion<T> {
   if change == :reverse { before.reversed() } else { before }

@@ -51,3 +51,14 @@ test "a column stays reversed when it's filled" {
   column.fill(birds, [0, 1])
   expect column.compare(0, 1) == :before
 }
+
+test "a column marks the rows that it and the earlier keys both tie with the one before" {
+  var column = Column.new(grams, rising)
+  column.fill(birds + birds, [0, 1, 2, 3, 5])
+
+  // Row 4 has no value, and nothing needs it to.
+  rows: List<Row> = [0, 3, 1, 4, 2, 5]
+  expect column.tie_marks(rows, [false, true, true, false, false, true])
+    == [false, true, false, false, false, true]
+  expect column.tie_marks([0, 3], [false, false]) == [false, false]
+}

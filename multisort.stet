@@ -393,7 +393,7 @@ fn Ordering.next_tie_marks(self, is_tied: [Bool], index: Int) -> List<Bool> {
     }
   }
 
-  List.filled_by(@size(), at => is_tied[at] and column.compare(@rows[at - 1], @rows[at]) == :tied)
+  column.tie_marks(@rows, is_tied)
 }
 
 // Adds a record where the keys put it, after any that it ties with, and returns its position. The
