@@ -30,3 +30,44 @@ test "with values of 100 KB, 2,000 single edits cost about what inserting 2,000 
 
   expect inserting <= 5 * at_once and replacing <= 5 * at_once
 }
+
+type Edit = insert(u16) | replace(u16, u16) | remove(u16)
+
+fn make(edit ordering: Ordering<Int>, change: Edit) {
+  match change {
+    :insert(number) => ordering.insert(number)
+    :replace(at, number) => ordering.replace(Int(at) % ordering.size(), number)
+    :remove(at) => ordering.remove(Int(at) % ordering.size())
+  }
+}
+
+// What one edit may allocate, as a number of values of 10 KB.
+const per_edit = 3
+
+test "any single edits cost what their own values do, and one copy of the table's" (
+  edits: [Edit; 40],
+) {
+  set_time_limit(120s)
+  var ordering = empty_table(10_000)
+  ordering.insert_all(numbers(600))
+  bytes = sim.bytes_allocated(() => {
+    for change in edits { make(edit ordering, change) }
+  })
+
+  expect bytes <= (600 + per_edit * edits.size) * 10_000
+}
+
+// Just one in 16 of the newest rows has a long value, to keep the test small.
+fn sometimes_long(number: Int) -> Text {
+  padded(number, if number >= 68_000 and number % 16 == 0 { 10_000 } else { 8 })
+}
+
+test "in a large table, that goes for the newest 32,000 rows, whatever else was edited" {
+  set_time_limit(120s)
+  var ordering = Ordering(numbers(100_000))
+  ordering.then_by("sometimes long", sometimes_long)
+  for at in 0..100_000 by 100 { ordering.replace(at, at) }
+  for at in 68_000..100_000 by 96 {
+    expect sim.bytes_allocated(() => { ordering.replace(at, at) }) <= per_edit * 10_000
+  }
+}
