@@ -1,18 +1,21 @@
 // Remembers what one key function returned for each row, so that it's never asked twice.
 
+import ./page { Page, Slot, page_size }
 import ./rule { answer, comparable }
 
 // A row is where a record is kept. Rows are in input order, and sorting doesn't change them.
 pub type Row = Int
 
-const page_size = 256
-const pages_in_book = 128
+// A million rows then have about as many books as a book has pages, which makes the least to copy.
+const pages_in_book = 64
 
-type Slot<K: Owned> = unknown | known(K?)
+// A box takes more memory than a packed value, so a large table keeps most of its pages packed.
+const max_boxed_pages = 128
 
-// The slots are in a List, since an array would be built on the stack, however large they are.
-type Page<K: Owned> = Frozen<List<Slot<K>>>
-type Book<K: Owned> = Frozen<List<Page<K>>>
+// A change to this many rows is small. Inserting one row fills at most two.
+const few_rows = 8
+
+type Book<K: Owned> = Frozen<List<Frozen<Page<K>>>>
 
 // A column has to copy its cache in order to change it (see column.stet). So the slots are in
 // shared pages, and the pages in shared books. Only those that change are really copied, along with
@@ -28,21 +31,21 @@ fn Cache.has_page(self, number: Size) -> Bool {
 }
 
 fn Cache.page(self, number: Size) -> read Page<K> {
-  @books[number / pages_in_book][number % pages_in_book]
+  @books[number / pages_in_book][number % pages_in_book].value
 }
 
 spec fn Cache.slot(self, row: Row) -> Slot<K> {
   number = row / page_size
   book = @books.get(number / pages_in_book) else return :unknown
   page = book.get(number % pages_in_book) else return :unknown
-  page.get(row % page_size) else :unknown
+  page.slot(row % page_size)
 }
 
 pub fn Cache.has(self, row: Row) -> Bool {
   require row >= 0
   claim result == (@slot(row) is :known(_))
 
-  @has_page(row / page_size) and @page(row / page_size).get(row % page_size) is :known(_)
+  @has_page(row / page_size) and @page(row / page_size).has(row % page_size)
 }
 
 // Returns the row's value, or none if that's missing.
@@ -50,10 +53,7 @@ pub fn Cache.value(self, row: Row) -> read K? {
   require row >= 0
   claim @holds(row, result)
 
-  match @page(row / page_size)[row % page_size] {
-    :known(value) => value
-    :unknown => panic("a row's key is computed before the row is compared")
-  }
+  @page(row / page_size).value(row % page_size)
 }
 
 pub spec fn Cache.holds(self, row: Row, value: K?) -> Bool {
@@ -78,6 +78,7 @@ pub fn Cache.fill<K: Ordered + Copy + Owned>(edit self, rows: [Row], key: fn(Row
     }
   }
 
+  @prepare_to_change(rows)
   for row in rows {
     if not @has(row) { @compute(row, key) }
   }
@@ -95,6 +96,7 @@ pub fn Cache.forget<K: Copy + Owned>(edit self, rows: [Row]) {
     }
   }
 
+  @prepare_to_change(rows)
   for row in rows {
     if @has(row) { @set(row, :unknown) }
   }
@@ -139,18 +141,58 @@ fn Cache.set<K: Copy + Owned>(edit self, row: Row, take slot: Slot<K>) {
 
   // Only the first page grows bit by bit. Any other is small beside the rows before it.
   size = if row < page_size { row + 1 } else { page_size }
-  @edit_page(row / page_size, page => page.edit_value(slots => {
-    slots.grow_to(size, :unknown)
-    swap(edit slots[row % page_size], edit slot)
+  @edit_page(row / page_size, shared => shared.edit_value(page => {
+    page.set(row % page_size, replace(edit slot, :unknown), size)
   }))
 }
 
-fn Cache.edit_page<K: Copy + Owned>(edit self, number: Size, change: nonblocking fn(edit Page<K>)) {
+// A small change boxes its pages, so that later ones there copy no values. A large one copies each
+// page just once, for all of its rows, and leaves it as it is.
+fn Cache.prepare_to_change<K: Copy + Owned>(edit self, rows: [Row]) {
+  claim @has_slots_of(old self)
+
+  if rows.size > few_rows { return }
+  for row in rows {
+    if @has_page(row / page_size) { @box(row / page_size) }
+  }
+}
+
+// Pages that are `max_boxed_pages` apart take turns to be boxed. Only the newest of them can take
+// the turn from another, or edits all over a large table would keep boxing and packing its pages.
+fn Cache.box<K: Copy + Owned>(edit self, number: Size) {
+  claim @has_slots_of(old self)
+
+  var holder: Size? = none, newest = number
+  for other in number % max_boxed_pages..@books.size * pages_in_book by max_boxed_pages {
+    if not @has_page(other) { continue }
+    if @page(other) is :boxed(_) { holder = other }
+    newest = other
+  }
+
+  if holder is some(other) {
+    if other == number or newest != number { return }
+    @edit_page(other, page => page = Frozen.of(page.as_packed()))
+  }
+
+  @edit_page(number, page => page = Frozen.of(page.as_boxed()))
+}
+
+spec fn Cache.has_slots_of(self, other: Cache<K>) -> Bool {
+  every row: Row {
+    if row >= 0 { identical(@slot(row), other.slot(row)) }
+  }
+}
+
+fn Cache.edit_page<K: Copy + Owned>(
+  edit self,
+  number: Size,
+  change: nonblocking fn(edit Frozen<Page<K>>),
+) {
   book = number / pages_in_book
   place = number % pages_in_book
   if book >= @books.size { @books.grow_to(book + 1, Frozen.of([])) }
   @books[book].edit_value(pages => {
-    if place >= pages.size { pages.grow_to(place + 1, Frozen.of([])) }
+    if place >= pages.size { pages.grow_to(place + 1, Frozen.of(Page())) }
     change(edit pages[place])
   })
 }

@@ -7,6 +7,7 @@ const edges = [
   4 * page_size,
   book_size,
   book_size + page_size,
+  2 * book_size + page_size,
   3 * book_size,
 ]
 
@@ -14,6 +15,8 @@ const edges = [
 fn spread(picks: [u8]) -> List<Row> {
   picks.map(pick => edges[Int(pick) / 4 % edges.size] + Int(pick) % 4 - 2)
 }
+
+fn every_row() -> List<Row> { spread(List.filled_by(4 * edges.size, pick => u8(pick))) }
 
 fn label(row: Row) -> Text? {
   if row % 3 == 0 { none } else { "row {row}" }
@@ -75,4 +78,27 @@ test "renumbering moves the values of these rows, and drops the rest" (
   }
 
   for row in spread(filled) { expect row < kept.size or not moved.has(row) }
+}
+
+test "single changes keep every value, and no two pages that take turns are both boxed" (
+  changes: List<(u8, Bool)>,
+) {
+  var cache = Cache<Text>.new(), held = Set.of(every_row())
+  cache.fill(held.keys(), label)
+  original = copy cache
+  for (pick, is_fill) in changes {
+    rows = spread([pick])
+    if is_fill { cache.fill(rows, label) } else { cache.forget(rows) }
+    if is_fill { held.add(rows[0]) } else { held.swap_remove(rows[0]) }
+  }
+
+  for row in every_row() {
+    expect cache.has(row) == held.has(row) and original.value(row) == label(row)
+    if cache.has(row) { expect cache.value(row) == label(row) }
+  }
+
+  boxed = List
+    .filled_by(4 * pages_in_book, number => number)
+    .filter(number => cache.has_page(number) and cache.page(number) is :boxed(_))
+  expect Set.of(boxed.map(number => number % max_boxed_pages)).size == boxed.size
 }

@@ -25,6 +25,9 @@ test "the ordering lets go of a removed or replaced record, and of its key value
   ordering.then_by("constant", constant)
   ordering.then_by("photo", itself)
 
+  // An earlier edit changes how the values are stored.
+  if each(false, true) { ordering.replace(4, photo_of(4)) }
+
   call = each(Call.all)
   match call {
     :remove => ordering.remove(0)
