@@ -18,7 +18,7 @@ internal fn reverse_groups<T>(
   column: Column<T>,
   step: ProofOnly<Reversal<T>>,
 ) {
-  proved require step.is_sound(), identical(column.criterion, step.criterion)
+  proved require step.is_sound(), identical(some(column.criterion), step.criterion)
   proved require column.is_filled_for(step.before.records, step.groups), step.before.has_rows(rows)
   proved require step.before.orders(rows), step.before.marks_ties(rows, is_tied)
   proved require step.groups.marks_ties(rows, in_group), step.runs.marks_ties(rows, in_run)
@@ -84,7 +84,7 @@ fn reverse_group<T>(
   step: ProofOnly<Reversal<T>>,
 ) {
   proved require step.is_sound(), step.is_stretch(rows, is_tied, in_run, start, end), start < end
-  proved require identical(column.criterion, step.criterion)
+  proved require identical(some(column.criterion), step.criterion)
   proved require every at in start..end {
     identical(column.sources.get(rows[at]), record_in(step.before.records, rows[at]))
   }
@@ -132,7 +132,7 @@ fn without_missing<T>(
   step: ProofOnly<Reversal<T>>,
 ) -> (Int, Int) {
   proved require step.is_sound(), step.is_stretch(rows, is_tied, in_run, start, end), start < end
-  proved require identical(column.criterion, step.criterion)
+  proved require identical(some(column.criterion), step.criterion)
   proved require every at in start..end {
     identical(column.sources.get(rows[at]), record_in(step.before.records, rows[at]))
   }
@@ -141,7 +141,7 @@ fn without_missing<T>(
     and is_edge(in_run, result.0)
     and is_edge(in_run, result.1)
   claim every at in start..end { step.is_missing(rows[at]) == not (result.0 <= at < result.1) }
-  claim if step.criterion.rule.missing == :first { result.1 == end } else { result.0 == start }
+  claim if step.puts_missing_first() { result.1 == end } else { result.0 == start }
 
   prove every at in start + 1..end {
     if in_run[at] { step.is_missing(rows[at - 1]) == step.is_missing(rows[at]) }
@@ -263,7 +263,9 @@ spec fn stays_within(
 // A key that's being reversed, and the ranks by the keys before it, by those and it, and by the
 // whole chain before and after the change.
 pub spec data Reversal<T> {
-  criterion: Criterion<T>,
+  // It's never none. But Stet proves nothing in a user's program unless it can make up a value of
+  // each proof-only type, and it can't make up a Criterion.
+  criterion: Criterion<T>?,
   groups: Ranks<T>,
   runs: Ranks<T>,
   before: Ranks<T>,
@@ -271,7 +273,13 @@ pub spec data Reversal<T> {
 }
 
 spec fn Reversal.is_missing(self, row: Row) -> Bool {
-  record_in(@before.records, row) is some(record) and @criterion.is_missing(record)
+  record_in(@before.records, row) is some(record)
+    and @criterion is some(criterion)
+    and criterion.is_missing(record)
+}
+
+spec fn Reversal.puts_missing_first(self) -> Bool {
+  @criterion is some(criterion) and criterion.rule.missing == :first
 }
 
 spec fn Reversal.is_in_group_of(self, row: Row, other: Row) -> Bool {
@@ -297,13 +305,7 @@ spec fn Reversal.relates(self, a: Row, b: Row) -> Bool {
     and @after.compare(a, b) == (if swaps { @before.compare(b, a) } else { @before.compare(a, b) })
     and if by_group == :tied and @is_missing(a) {
       by_run
-        == if @is_missing(b) {
-          :tied
-        } else if @criterion.rule.missing == :first {
-          :before
-        } else {
-          :after
-        }
+        == if @is_missing(b) { :tied } else if @puts_missing_first() { :before } else { :after }
     }
 }
 
