@@ -241,6 +241,7 @@ pub proof fn filled_column_breaks_ties<T>(
   earlier: [Criterion<T>],
   records: [T?],
 ) {
+  require records.size <= Size.max_items()
   require column.is_filled_for(records, ranks_by(earlier, records))
   claim column.breaks_ties(Refinement {
     coarse: ranks_by(earlier, records),
@@ -295,6 +296,7 @@ pub proof fn renumbering_leaves_enough<T>(
   old_records: [T?],
   rows: [Row],
 ) {
+  require records.size <= old_records.size <= Size.max_items()
   require before.is_filled_for(old_records, ranks_by(earlier, old_records))
   require moves_rows(column.sources, before.sources, rows)
   require picks(records, old_records, rows), rise_below(rows, old_records.size)

@@ -186,4 +186,44 @@ proof fn merged_row_is_in_place<T>(
   prove is_tied[at] == if is_new { places[earlier].is_tied } else { marked[gap] }
   prove at == 0
     or rows[at - 1] == if follows_new { places[earlier - 1].row } else { sorted[gap - 1] }
+
+  // Only the new row that's just before it can change an old row's mark.
+  if not is_new {
+    neighbors_give_order(ranks, places.map(place => place.row))
+    gaps_follow_ranks(places, sorted, ranks)
+    prove every index, place in places { (index < earlier) == (place.gap <= gap) }
+    if follows_new {
+      follower_is_marked(sorted, was_tied, marked, places, ranks, earlier - 1)
+    } else {
+      prove marked[gap] == was_tied[gap]
+    }
+  }
+}
+
+proof fn gaps_follow_ranks<T>(places: [Place], sorted: [Row], ranks: Ranks<T>) {
+  require are_right(places, sorted, ranks), ranks.orders(places.map(place => place.row))
+  claim gaps_rise(places, sorted.size)
+}
+
+// `last` is the last place in its gap, so its row will be just before the old row there.
+proof fn follower_is_marked<T>(
+  sorted: [Row],
+  was_tied: [Bool],
+  marked: [Bool],
+  places: [Place],
+  ranks: Ranks<T>,
+  last: Int,
+) {
+  spec gap = places[last].gap
+
+  require 0 <= last < places.size, 0 <= gap < sorted.size
+  require ranks.marks_ties(sorted, was_tied), are_marked(was_tied, marked, places)
+  require are_right(places, sorted, ranks), ranks.orders(places.map(place => place.row))
+  require every later in last + 1..places.size { places[later].gap > gap }
+
+  claim marked[gap] == (ranks.at(places[last].row) == ranks.at(sorted[gap]))
+
+  rank = ranks.at(places[last].row)
+  prove rank <= ranks.at(sorted[gap]) and (gap == 0 or ranks.at(sorted[gap - 1]) <= rank)
+  prove every earlier in 0..last { ranks.at(places[earlier].row) <= rank }
 }

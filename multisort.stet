@@ -694,7 +694,7 @@ fn renumber_values<T>(
   records: ProofOnly<List<T?>>,
   old_records: ProofOnly<List<T?>>,
 ) {
-  proved require are_filled(keys, old_records)
+  proved require are_filled(keys, old_records), records.size <= old_records.size <= Size.max_items()
   proved require picks(records, old_records, rows), rise_below(rows, old_records.size)
   claim are_filled(keys, records) and are_same_keys(keys, old keys)
   claim every index, key in keys {
