@@ -119,6 +119,62 @@ that removal drops them all, in a pass over the whole table. They then take no m
 that's left takes 8 bytes more, for its input index. So a table's memory and speed depend on its size
 now, and not on how many rows have passed through it.
 
+## Proving that your own list is sorted
+Claim the order in terms of your own fields, on a function that makes a table and returns `sorted()`.
+It needs no proof steps. `stet prove` proves both of these functions as they're shown:
+
+```stet
+import acme/multisort { Ordering }
+
+data Item { name: Text, price: Int }
+
+fn price(item: Item) -> Int { item.price }
+
+fn cheapest_first(take items: List<Item>) -> List<Item> {
+  // No item costs more than a later one.
+  claim every b in 0..result.size {
+    every a in 0..b { result[a].price <= result[b].price }
+  }
+
+  var table = Ordering(items)
+  table.then_by("price", price)
+  table.sorted()
+}
+
+data Employee { name: Text, department: Text, hired: Int? }
+
+fn department(employee: Employee) -> Text { employee.department }
+fn hired(employee: Employee) -> Int? { employee.hired }
+
+fn by_newest_hire(take staff: List<Employee>) -> List<Employee> {
+  // Departments never fall.
+  claim every b in 0..result.size {
+    every a in 0..b { result[a].department <= result[b].department }
+  }
+
+  // Within a department, years never rise, and missing ones are last.
+  claim every b in 0..result.size {
+    every a in 0..b {
+      if result[a].department == result[b].department and result[b].hired is some(later) {
+        result[a].hired is some(earlier) and later <= earlier
+      }
+    }
+  }
+
+  var table = Ordering(staff)
+  table.then_by("department", department)
+  table.then_by_optional("hired", hired, :descending, missing: :last)
+  table.sorted()
+}
+```
+
+- The function may insert, remove and replace rows too. A claim about the order after `reverse`, or
+  about what `at` returns, may not be proved.
+- The prover has to see that your keys return. It can for a key that returns a field, but not for one
+  whose arithmetic might overflow.
+- The first proof takes up to a minute or so, since it proves the package's claims for your records.
+  If you claim nothing, your release has nothing to prove.
+
 ## What's proved
 After any keys, inserts, removals, replacements and reversals, in any order:
 - `sorted()` returns every record that's still there, exactly once. `at`, `input_index` and `find`
@@ -155,7 +211,7 @@ the directions that the keys now have.
 - They're about calls that return. It isn't proved that a call never panics.
 - They're checked with this project's own records and key functions, whose values are Ints, Texts,
   F64s and Dates. Yours run through the same code, but adding the package doesn't prove it for them.
-  To have that, put a claim on a function of yours that calls it (`stet doc PROVE-MORE.library`).
+  To have that, put a claim on a function of yours that calls it, as shown above.
 - They rely on std's claims for its sort and its binary search.
 - They say nothing about time, or about what memory is freed.
 

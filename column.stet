@@ -363,16 +363,14 @@ fn tie_marks<T, K: Ordered + Copy + Owned>(
   marks
 }
 
+// Column's claim says what this does. If it had a claim of its own, its proof and that of `hide`
+// would rest on each other, and Stet would keep the claims of `then_by` from a user's proofs.
 fn changed<T, K: Ordered + Copy + Owned>(
   change: Change,
   records: [T?],
   rows: [Row],
   typed: Frozen<Typed<T, K>>,
 ) -> Column<T>? {
-  claim result is some(column)
-    and identical(column.criterion, criterion_after(change, typed.criterion))
-    and identical(column.sources, sources_after(change, typed.sources, records, rows))
-
   var next = copy typed.value
   match change {
     :fill => next.cache.fill(rows, row => {

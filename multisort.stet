@@ -25,7 +25,7 @@ import ./removal {
   renumbering_keeps_order, rise_below, take_records,
 }
 import ./reversal { reversal_is_sound, reversal_of, reverse_groups, reverses, reversing_keeps_ties }
-import ./rule { Comparison, Rule }
+import ./rule { Comparison, Rule, answer }
 
 pub type Direction = rule.Direction
 pub type Missing = rule.Missing
@@ -116,6 +116,32 @@ spec fn adds_key<T>(after: [NamedKey<T>], before: [NamedKey<T>], name: Text) -> 
   identical(after[..after.size - 1], before) and added.name == name
 }
 
+// Says where the keys put record a in relation to record b. A user's proof follows this from `new`,
+// through each `then_by`, to `sorted`, and so never has to look inside.
+spec fn verdict<T>(chain: [Criterion<T>], a: T, b: T) -> Comparison {
+  opaque
+
+  compare_by(chain, a, b)
+}
+
+// True if `after` orders records as `before` does, and those that it ties by this key and rule.
+spec fn refines<T, K: Ordered + Copy + Owned>(
+  after: [Criterion<T>],
+  before: [Criterion<T>],
+  key: fn(T) -> K?,
+  rule: Rule,
+) -> Bool {
+  every a: T {
+    every b: T {
+      if verdict(before, a, b) != :tied {
+        verdict(after, a, b) == verdict(before, a, b)
+      } else if answer(key, a) returns some(x) and answer(key, b) returns some(y) {
+        verdict(after, a, b) == rule.compare(x.value, y.value)
+      }
+    }
+  }
+}
+
 // True if the last key has values for just the records that the earlier keys leave tied.
 spec fn last_is_lazy<T>(keys: [NamedKey<T>], records: [T?]) -> Bool {
   last = keys.last() else return false
@@ -143,6 +169,9 @@ pub fn Ordering.new(take records: List<T>) -> Ordering<T> {
     and result.keys.is_empty()
   claim result.size() == old records.size and result.next_index() == old records.size
   claim every index: Int { identical(result.record_of(index), (old records).get(index)) }
+  claim every a: T {
+    every b: T { verdict(result.chain(), a, b) == :tied }
+  }
 
   rows = List.filled_by(records.size, row => row)
   is_tied = List.filled_by(records.size, position => position > 0)
@@ -161,10 +190,12 @@ pub fn Ordering.then_by<T, K: Ordered + Copy + Owned>(
   direction: Direction = :ascending,
   missing: Missing = :last,
 ) {
+  spec rule = Rule { direction, missing }
   claim identical(@records, old @records) and adds_key(@keys, old @keys, name)
   claim @indexes == old @indexes and @size() == (old self).size() and last_is_lazy(@keys, @records)
   claim @keys.last() is some(added)
-    and added.column.criterion.is_for(record => some(key(record)), Rule { direction, missing })
+    and added.column.criterion.is_for(record => some(key(record)), rule)
+  claim refines(@chain(), (old self).chain(), record => some(key(record)), rule)
 
   @then_by_optional(name, always_present(_, key), direction, missing)
 }
@@ -180,10 +211,11 @@ pub fn Ordering.then_by_optional<T, K: Ordered + Copy + Owned>(
   direction: Direction = :ascending,
   missing: Missing = :last,
 ) {
+  spec rule = Rule { direction, missing }
   claim identical(@records, old @records) and adds_key(@keys, old @keys, name)
   claim @indexes == old @indexes and @size() == (old self).size() and last_is_lazy(@keys, @records)
-  claim @keys.last() is some(added)
-    and added.column.criterion.is_for(key, Rule { direction, missing })
+  claim @keys.last() is some(added) and added.column.criterion.is_for(key, rule)
+  claim refines(@chain(), (old self).chain(), key, rule)
 
   @refine(name, Column.new(key, Rule { direction, missing }))
 }
@@ -821,7 +853,7 @@ pub fn Ordering.sorted<T: Copy>(self) -> List<T> {
 
   claim every b in 0..result.size {
     every a in 0..b {
-      match compare_by(chain_of(@keys), result[a], result[b]) {
+      match verdict(@chain(), result[a], result[b]) {
         :before => true
         :tied => @index_at(a) < @index_at(b)
         :after => false

@@ -27,6 +27,7 @@ pub fn Rule.compare<K: Ordered>(self, a: K?, b: K?) -> Comparison {
   claim if a is some(x) and b is some(y) and x == x and y == y {
     (result == :tied) == (x == y)
       and (result == :before) == if @direction == :ascending { x < y } else { y < x }
+      and (result == :after) == if @direction == :ascending { y < x } else { x < y }
   }
 
   match (a, b) {

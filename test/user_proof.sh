@@ -1,7 +1,7 @@
 #!/bin/sh
-# Proves a user's claims about the order of her own list, in a program that has added this package.
-# Proofs there don't go as they do in proved.stet: they can't name anything internal, and they have
-# to prove the package's claims again for her types, without proofs/found.
+# Proves README.md's example of claims about a user's own list, in a program that has added this
+# package. Proofs there don't go as they do in proved.stet: they can't name anything internal, and
+# they have to prove the package's claims again for her types, without proofs/found.
 set -eu
 
 package=$PWD
@@ -12,25 +12,11 @@ cd "$folder/user"
 stet add "$package" acme/multisort
 rm -f src/*.tests
 
-cat > src/main.stet <<'END'
-import acme/multisort { Ordering }
+sed -n '/^## Proving that your own list/,/^```$/p' "$package/README.md" | sed '1,/^```stet$/d; $d' \
+  > src/main.stet
+cat >> src/main.stet <<'END'
 
-data Item { name: Text, price: Int }
-
-fn price(item: Item) -> Int { item.price }
-
-fn cheapest_first(take items: List<Item>) -> List<Item> {
-  // No item costs more than a later one.
-  claim every b in 0..result.size {
-    every a in 0..b { result[a].price <= result[b].price }
-  }
-
-  var table = Ordering(items)
-  table.then_by("price", price)
-  table.sorted()
-}
-
-fn main() { Console.print("{cheapest_first([])}") }
+fn main() { Console.print("{cheapest_first([])} {by_newest_hire([])}") }
 END
 
 stet prove --time-limit none
