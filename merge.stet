@@ -181,6 +181,8 @@ proof fn merged_row_is_in_place<T>(
   gap = at - earlier
   is_new = earlier < places.size and places[earlier].gap == gap
   follows_new = earlier > 0 and places[earlier - 1].gap == gap
+
+  // Where this row, its mark and the row before it came from.
   prove gap_at(places, earlier - 1, sorted.size) <= gap <= gap_at(places, earlier, sorted.size)
   prove rows[at] == if is_new { places[earlier].row } else { sorted[gap] }
   prove is_tied[at] == if is_new { places[earlier].is_tied } else { marked[gap] }
@@ -224,6 +226,5 @@ proof fn follower_is_marked<T>(
   claim marked[gap] == (ranks.at(places[last].row) == ranks.at(sorted[gap]))
 
   rank = ranks.at(places[last].row)
-  prove rank <= ranks.at(sorted[gap]) and (gap == 0 or ranks.at(sorted[gap - 1]) <= rank)
   prove every earlier in 0..last { ranks.at(places[earlier].row) <= rank }
 }

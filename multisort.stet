@@ -940,6 +940,8 @@ pub fn Ordering.ties(self) -> List<Tie> {
   for end in 1..@is_tied.size + 1 {
     invariant 0 <= start < end and (start == 0 or start == @size() or not @is_tied[start])
     invariant end <= @size() or start == @size()
+
+    // Each tie so far is whole, and ends before the one that's being read.
     invariant every tie in ties {
       0 <= tie.start < tie.end <= start
         and (tie.start == 0 or not @is_tied[tie.start])
@@ -952,7 +954,6 @@ pub fn Ordering.ties(self) -> List<Tie> {
   }
 
   spec ranks = ranks_by(chain_of(@keys), @records)
-  prove identical(chain_of(@keys)[..@keys.size], chain_of(@keys))
 
   prove every b in 0..@size() {
     every a in 0..b {
@@ -967,6 +968,7 @@ pub fn Ordering.ties(self) -> List<Tie> {
       }
     }
   } by {
+    // The rows between them have that rank too.
     prove @is_tied[b]
   }
 

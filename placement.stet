@@ -197,7 +197,6 @@ proof fn newly_tied_row_is_needed<T>(
   // Either this row or one that it ties with is an arrival, and that one's group has them both.
   other = ranks.partner(row)
   arrival = if placement.arrivals.has(row) { row } else { other }
-  prove placement.arrivals.has(other) or sorted.has(other)
   group = group_with(placement.groups, placement.arrivals.find(arrival) else 0)
   prove if group.among.start + 1 < group.among.end {
     sorted[group.among.start] != sorted[group.among.start + 1]

@@ -272,9 +272,7 @@ pub fn sort_floats(take readings: List<F64>, direction: Direction, missing: Miss
 
   sorted = ordering.sorted()
   spec held = (old readings).map(reading => some(reading))
-  prove is_permutation(sorted.map(reading => some(reading)), held)
   proof permutation_map(sorted.map(reading => some(reading)), held, reading => reading else 0.0)
-  prove identical(held.map(reading => reading else 0.0), old readings)
   prove identical(sorted.map(reading => some(reading)).map(reading => reading else 0.0), sorted)
   sorted
 }

@@ -153,7 +153,6 @@ pub proof fn rows_hold_every_record<T>(ranks: Ranks<T>, rows: [Row]) {
   )
 
   held = held_rows(ranks.records)
-  prove rows.all_distinct(row => row) and held.all_distinct(row => row)
   prove every row in rows + held { rows.count_of(row) == held.count_of(row) } by {
     // Neither list repeats a row, and they have the same ones.
     counted_once(rows, row)
