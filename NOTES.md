@@ -25,8 +25,9 @@
   or given twice panics.
 - Removing and finding compute no key. A record that stays keeps its values, even if it's now untied.
 - The ordering lets go of a removed or replaced record, and of its key values.
-- Removing or replacing a row costs about what inserting one does, and finding one scans nothing. A
-  small table isn't slow because many rows once passed through it.
+- Removing or replacing a row costs about what inserting one does, apart from the copying that
+  README.md describes, and finding one scans nothing. A small table isn't slow because many rows
+  once passed through it.
 - Editing a copy of a table leaves the original alone.
 - Reversing a key changes its direction and nothing else about the keys, until it's reversed again.
   Any key of any table can be reversed, and an index that no key has panics.

@@ -88,7 +88,7 @@ life, and is never given out again, so use it to keep track of a selected row.
 - Texts compare by their bytes. To ignore case, have the key return `unicode.lower(name)`.
 
 ## Time and memory
-Sorting a million rows by three keys takes about 1.5 s, and inserting one row among them about
+Sorting a million rows by three keys takes about 1.2 s, and inserting one row among them about
 0.3 ms, since the rows after it have to move (test/large.stet). A row that goes at the end takes a
 few microseconds. Removing one takes about 0.2 ms, replacing one about 0.4 ms, and finding one, by a
 binary search, about a microsecond (test/large_edits.stet).
@@ -109,8 +109,8 @@ however long the other rows' values are, with these exceptions:
 To avoid all of that copying, have a key with long values return them in a `Frozen`.
 
 Reversing a key sorts nothing. It makes a pass over the rows for that key and for each one before it,
-with two bytes a row of working memory. For a million rows and three keys, that takes from a twentieth
-of the sort's time, for the first key, to a tenth for the last (test/large_reversals.stet).
+with two bytes a row of working memory. For a million rows and three keys, that takes about a tenth of
+the sort's time (test/large_reversals.stet).
 
 The ordering lets go of a removed or replaced record, and of its key values, at once. A removed row
 leaves empty slots behind: one the size of a record and one the size of each key's value, not
@@ -168,8 +168,8 @@ fn by_newest_hire(take staff: List<Employee>) -> List<Employee> {
 }
 ```
 
-- The function may insert, remove and replace rows too. A claim about the order after `reverse`, or
-  about what `at` returns, may not be proved.
+- Compare two rows of the result, as these do. The function may insert, remove and replace rows too.
+  A claim about the order after `reverse`, or about what `at` returns, may not be proved.
 - The prover has to see that your keys return. It can for a key that returns a field, but not for one
   whose arithmetic might overflow.
 - The first proof takes up to a minute or so, since it proves the package's claims for your records.
@@ -227,7 +227,8 @@ the directions that the keys now have.
 - That nothing still holds a removed or replaced record, or its key values (tests/letting_go.tests).
 - That a small table takes little memory (tests/memory.tests), and that large values fit on the stack
   (tests/large_values.tests and test/large_values.sh).
-- That a single edit doesn't copy other rows' values, beyond what's said above (tests/long_values.tests).
+- That a single edit copies no more of other rows' values than is said above
+  (tests/long_values.tests).
 - That a row at the end is about as cheap to add, replace or remove in a million rows as in a
   thousand, and that a small table is as cheap after many rows have passed through it.
   tests/costs.tests compares the bytes allocated, and not the time.

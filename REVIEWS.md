@@ -1,4 +1,6 @@
 # Reviews
+The owner has decided all seven points below. The first review's third and fourth are mended, and so
+are both of the second's. The other three stay as they are.
 
 ## 2027-01-07, at e9c166e
 No bug was found.
