@@ -31,5 +31,5 @@
 - Editing a copy of a table leaves the original alone.
 - Reversing a key changes its direction and nothing else about the keys, until it's reversed again.
   Any key of any table can be reversed, and an index that no key has panics.
-- Reversing a key takes a small part of the time that sorting the table does, or about a third if the
+- Reversing a key takes a small part of the time that sorting the table does, or a larger part if the
   sort was unusually quick.

@@ -98,19 +98,19 @@ A table's memory follows its size. One of five rows and three keys takes about 3
 
 Inserting, replacing or removing one row costs about what that row's own values and comparisons do,
 however long the other rows' values are, with these exceptions:
-- Values that were computed together are packed in pages of 256 rows. The first single edit in a page
-  copies its values apart, and later ones copy none. Each value then takes about 30 bytes more.
+- Values that were computed together are packed in pages of 256 rows. The first single edit in a
+  page copies its values apart, and later ones copy none. Each value then takes about 30 bytes more.
 - Only about 32,000 rows are kept that way, so that a large table stays small. The newest always can
-  be, counting any that were removed. Editing an older row may copy its page every time, and twice for
-  a replacement.
+  be, counting any that were removed. Editing an older row may copy its page every time, and twice
+  for a replacement.
 - A call for more than a few rows copies the packed pages that it changes. A removal that drops the
   empty rows (see below) copies all the values that are left, and packs them again.
 
 To avoid all of that copying, have a key with long values return them in a `Frozen`.
 
 Reversing a key sorts nothing. It makes a pass over the rows for that key and for each one before it,
-with two bytes a row of working memory. For a million rows and three keys, that takes about a tenth of
-the sort's time (test/large_reversals.stet).
+with two bytes a row of working memory. For a million rows and three keys, that takes about a tenth
+of the sort's time (test/large_reversals.stet).
 
 The ordering lets go of a removed or replaced record, and of its key values, at once. A removed row
 leaves empty slots behind: one the size of a record and one the size of each key's value, not
@@ -225,8 +225,8 @@ the directions that the keys now have.
 - Keys of other types, such as Bools, Decimals, tuples and records. test/user_release.sh releases and
   runs a program with such keys, and tests/key_types.tests puts NaNs inside tuples, lists and records.
 - That nothing still holds a removed or replaced record, or its key values (tests/letting_go.tests).
-- That a small table takes little memory (tests/memory.tests), and that large values fit on the stack
-  (tests/large_values.tests and test/large_values.sh).
+- That a small table takes little memory (tests/memory.tests), and that large values fit on the
+  stack (tests/large_values.tests and test/large_values.sh).
 - That a single edit copies no more of other rows' values than is said above
   (tests/long_values.tests).
 - That a row at the end is about as cheap to add, replace or remove in a million rows as in a
