@@ -110,7 +110,7 @@ To avoid all of that copying, have a key with long values return them in a `Froz
 
 Reversing a key sorts nothing. It makes a pass over the rows for that key and for each one before it,
 with two bytes a row of working memory. For a million rows and three keys, that takes about a tenth
-of the sort's time (test/large_reversals.stet).
+of the sort's time (test/large_reversals.stet), or a larger part if the sort was unusually quick.
 
 The ordering lets go of a removed or replaced record, and of its key values, at once. A removed row
 leaves empty slots behind: one the size of a record and one the size of each key's value, not
