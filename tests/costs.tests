@@ -2,11 +2,10 @@
 
 import multisort { Ordering }
 import sim
-
-fn itself(number: Int) -> Int { number }
+import ./helpers { itself, numbers }
 
 fn cost_of_appending(count: Size) -> Int {
-  var ordering = Ordering(List.filled_by(count, number => number))
+  var ordering = Ordering(numbers(count))
   ordering.then_by("number", itself)
   ordering.insert(count)  // The lists grow here, which they seldom have to.
   sim.bytes_allocated(() => { ordering.insert(count + 1) })
@@ -50,7 +49,7 @@ fn bucket(number: Int, width: Int) -> Int { number / width }
 
 // Returns the cost of each call, in a table with a key for each of these sizes of group.
 fn costs(count: Size, widths: [Int]) -> List<Int> {
-  var ordering = Ordering(List.filled_by(count - 1, number => number))
+  var ordering = Ordering(numbers(count - 1))
   for width in widths { ordering.then_by("bucket", bucket(_, width)) }
   ordering.insert(count - 1)  // The lists grow here.
   Call.all.map(call => sim.bytes_allocated(() => make(edit ordering, call, count)))
@@ -69,10 +68,9 @@ test "no call that's about a few rows costs much more in a long table" {
 // Returns what it costs to copy a table of 1,000 rows, and to give it a key, once it has lost all
 // the others of `count` rows.
 fn costs_after_losing(count: Size) -> List<Int> {
-  numbers = List.filled_by(count, number => number)
-  var ordering = Ordering(numbers), copies = List<Ordering<Int>>()
+  var ordering = Ordering(numbers(count)), copies = List<Ordering<Int>>()
   ordering.then_by("bucket", bucket(_, count))
-  _ = ordering.remove_all(numbers.filter(number => number % (count / 1000) != 0))
+  _ = ordering.remove_all(numbers(count).filter(number => number % (count / 1000) != 0))
   expect ordering.size() == 1000
   [
     sim.bytes_allocated(() => copies.push(ordering)),

@@ -1,6 +1,7 @@
 // The proofs only cover a few types of key. These tests try the other kinds that have `<`.
 
 import multisort { Direction, Missing, Ordering, Tie }
+import ./helpers { input_indexes }
 
 data Measure { unit: Text, amount: F64 }
 Measure is Ordered
@@ -25,7 +26,7 @@ fn expect_like_floats<K: Ordered + Copy + Owned>(
 
   numbers: List<Int> = if direction == :ascending { [5, 2, 3, 0] } else { [0, 2, 3, 5] }
   nans: List<Int> = [1, 4]
-  order = List.filled_by(6, at => ordering.input_index(at))
+  order = input_indexes(ordering)
   if missing == :first {
     expect order == nans + numbers
     expect ordering.ties() == [Tie { start: 0, end: 2 }, Tie { start: 3, end: 5 }]

@@ -1,6 +1,7 @@
 // Keys whose values are large in themselves, and not through what they own.
 
 import multisort { Ordering, Tie }
+import ./helpers { input_indexes }
 
 fn copies(number: Int) -> [Int; 16384] { [number; 16384] }
 
@@ -11,7 +12,7 @@ test "a key may return an array of 16,384 numbers" {
   expect ordering.insert(2) == 2 and ordering.ties() == [Tie { start: 1, end: 3 }]
   ordering.reverse(0)
   expect ordering.sorted() == [3, 2, 2, 1]
-  expect List.filled_by(4, at => ordering.input_index(at)) == [0, 2, 3, 1]
+  expect input_indexes(ordering) == [0, 2, 3, 1]
 }
 
 type Call =

@@ -3,6 +3,7 @@
 
 import multisort { Ordering }
 import sim
+import ./helpers { itself }
 
 const photo_size = 10_000
 
@@ -10,7 +11,6 @@ type Photo = Frozen<List<u8>>
 
 fn photo_of(shade: u8) -> Photo { Frozen.of(List.filled(photo_size, shade)) }
 
-fn itself(photo: Photo) -> Photo { photo }
 fn constant(_photo: Photo) -> Int { 0 }
 
 fn is_shared(edit photo: Photo) -> Bool {

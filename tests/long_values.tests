@@ -3,10 +3,9 @@
 
 import multisort { Ordering }
 import sim
+import ./helpers { numbers }
 
 fn padded(number: Int, size: Size) -> Text { "{10_000_000 + number}".pad_end(size) }
-
-fn numbers(count: Size) -> List<Int> { List.filled_by(count, number => number) }
 
 fn empty_table(value_size: Size) -> Ordering<Int> {
   var ordering = Ordering<Int>([])

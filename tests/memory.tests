@@ -3,6 +3,7 @@
 
 import multisort { Ordering }
 import sim
+import ./helpers { numbers }
 
 type RowCount = Int where 0 <= it <= 700
 
@@ -12,8 +13,6 @@ type Value = [Int; 128]
 fn value_of(number: Int) -> Value { [number * 7 % 100; 128] }
 
 fn allowance(size: RowCount) -> Int { 5000 + 8000 * size }
-
-fn numbers(count: Size) -> List<Int> { List.filled_by(count, number => number) }
 
 test "a table that's sorted takes room only for the rows that it has" (size: RowCount) {
   var ordering = Ordering(numbers(size))

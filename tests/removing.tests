@@ -1,5 +1,6 @@
 import multisort { Ordering, Tie }
-import ./staff { employee, input_indexes, name, names, table_of_six }
+import ./helpers { input_indexes, itself, numbers }
+import ./staff { employee, name, names, table_of_six }
 
 test "a removed row's input index is never given out again" {
   var ordering = table_of_six()
@@ -41,8 +42,6 @@ test "removing from a copy leaves the original as it was" {
   expect original.find(0) == 4 and original.deciding_key(0, 1)?.name == "hired"
 }
 
-fn itself(number: Int?) -> Int? { number }
-
 test "a record that's none isn't taken for a removed one" {
   var ordering = Ordering<Int?>([none, 2, none])
   ordering.then_by_optional("number", itself)
@@ -50,14 +49,12 @@ test "a record that's none isn't taken for a removed one" {
   expect ordering.sorted() == [2, none] and ordering.find(0) is none and ordering.find(2) == 1
 }
 
-fn number_of(number: Int) -> Int { number }
-
 test "a table that grew one row at a time can be cut to five, and grow again" {
   set_time_limit(120s)
   var ordering = Ordering<Int>([])
-  ordering.then_by("number", number_of)
+  ordering.then_by("number", itself)
   for number in 0..70_000 { expect ordering.insert(number) == number }
-  ordering.remove_all(List.filled_by(69_995, position => position))
+  ordering.remove_all(numbers(69_995))
   expect ordering.find(69_997) == 2
   expect ordering.insert(0) == 0 and ordering.input_index(0) == 70_000
 }

@@ -1,5 +1,6 @@
 import multisort { Ordering, Tie }
-import ./staff { employee, input_indexes, names, table_of_six }
+import ./helpers { input_indexes }
+import ./staff { employee, names, table_of_six }
 
 test "a replacement stands by the old record's input index among those that it ties with" {
   var ordering = table_of_six()

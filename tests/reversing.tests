@@ -1,5 +1,6 @@
 import multisort { Missing, Ordering, Tie }
-import ./staff { Employee, employee, hired, hires, input_indexes, name, names, staff, table_of }
+import ./helpers { input_indexes, itself }
+import ./staff { Employee, employee, hired, hires, name, names, staff, table_of }
 
 // Bo Di | Flo | Cy Ann Ed. Nobody ties, and no date is missing.
 fn table_of_hires() -> Ordering<Employee> { table_of(hires()) }
@@ -37,8 +38,6 @@ test "reversing keeps the input indexes after rows were removed" {
   expect names(ordering) == "Ann Di" and input_indexes(ordering) == [0, 3]
   expect ordering.find(3) == 1 and ordering.find(1) is none
 }
-
-fn itself(number: Int) -> Int { number }
 
 test "a key of an empty table can be reversed" {
   var ordering = Ordering<Int>([])

@@ -1,4 +1,5 @@
 import multisort { DecidingKey, Direction, Missing, Ordering, Tie }
+import ./helpers { input_indexes, itself }
 import ./staff { Employee, department, hired, name, names, staff, staff_table }
 
 test "by department, then by newest hire, with blank dates last" {
@@ -63,13 +64,11 @@ test "no key is computed for one record or none" {
   expect ordering.size() == count and ordering.ties().is_empty()
 }
 
-fn itself(reading: F64) -> F64 { reading }
-
 test "a NaN goes with the missing values, and leaves the numbers in order" {
   nan = 0.0 / 0.0
   var ordering = Ordering<F64>([2.0, nan, -0.0, F64.infinity(), nan, 0.0, 1.0])
   ordering.then_by("reading", itself, :descending, missing: :first)
-  expect List.filled_by(7, at => ordering.input_index(at)) == [1, 4, 3, 0, 6, 2, 5]
+  expect input_indexes(ordering) == [1, 4, 3, 0, 6, 2, 5]
   expect ordering.ties() == [Tie { start: 0, end: 2 }, Tie { start: 5, end: 7 }]
 }
 
@@ -85,7 +84,7 @@ test "by default a key ascends, with missing values last" {
     ordering.then_by_optional("reading", if_positive)
   }
 
-  expect List.filled_by(3, at => ordering.input_index(at)) == [2, 0, 1]
+  expect input_indexes(ordering) == [2, 0, 1]
 }
 
 unique type Word { text: Str }

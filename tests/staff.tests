@@ -51,8 +51,4 @@ pub fn staff_table() -> Ordering<Employee> { table_of(staff()) }
 // Everyone but Gus: Di Bo | Flo | Cy Ann Ed
 pub fn table_of_six() -> Ordering<Employee> { table_of(copy staff()[..6]) }
 
-pub fn input_indexes(ordering: Ordering<Employee>) -> List<Int> {
-  List.filled_by(ordering.size(), position => ordering.input_index(position))
-}
-
 pub fn names(ordering: Ordering<Employee>) -> Text { ordering.sorted().map(name).join(" ") }
