@@ -58,3 +58,14 @@ test "a table that grew one row at a time can be cut to five, and grow again" {
   expect ordering.find(69_997) == 2
   expect ordering.insert(0) == 0 and ordering.input_index(0) == 70_000
 }
+
+test "a table with no keys can be edited, and stays in the order of its input indexes" {
+  var ordering = Ordering<Int>([5, 3, 8])
+  expect ordering.remove(1) == 3
+  expect ordering.replace(0, 9) == 0
+  expect ordering.insert(1) == 2
+  expect ordering.sorted() == [9, 8, 1] and input_indexes(ordering) == [0, 2, 3]
+  expect ordering.ties() == [Tie { start: 0, end: 3 }] and ordering.deciding_key(0, 2) is none
+  ordering.then_by("number", itself)
+  expect input_indexes(ordering) == [3, 2, 0]
+}

@@ -1,5 +1,5 @@
 import multisort { Ordering, Tie }
-import ./helpers { input_indexes }
+import ./helpers { input_indexes, itself, numbers }
 import ./staff { employee, names, table_of_six }
 
 test "a replacement stands by the old record's input index among those that it ties with" {
@@ -53,4 +53,33 @@ test "records that borrow, and can't be copied, can be replaced and removed" {
   expect ordering.replace_all([(1, Badge { holder: "Ed" })]) == [2]
   expect ordering.remove(0).holder == "Ann" and ordering.find(0) == 1
   expect ordering.remove_all([1, 0]).map(holder) == ["Ed", "Cy"]
+}
+
+fn last_digit(number: Int) -> Int { number % 10 }
+
+test "replacing a row of a copy, and giving the copy a key, leaves the original as it was" {
+  var original = Ordering<Int>([21, 12, 11, 22])
+  original.then_by("last digit", last_digit)
+  var other = copy original
+  expect other.replace(0, 32) == 1 and other.sorted() == [11, 32, 12, 22]
+  other.then_by("number", itself)
+  expect other.sorted() == [11, 12, 22, 32] and other.ties().is_empty()
+  expect original.sorted() == [21, 11, 12, 22]
+  expect original.ties() == [Tie { start: 0, end: 2 }, Tie { start: 2, end: 4 }]
+}
+
+// Rows 0, 32,768 and 65,536 are in pages that take turns to be boxed (see cache.stet).
+test "replacing rows that are far apart in a large table leaves its copy as it was" {
+  set_time_limit(120s)
+  var original = Ordering(numbers(70_000))
+  original.then_by("number", itself)
+  expect original.replace(0, 40_000) == 39_999
+  other = copy original
+
+  expect original.replace(32_767, 5) == 5
+  expect original.replace(65_536, 5) == 6
+  expect original.ties() == [Tie { start: 4, end: 7 }, Tie { start: 40_000, end: 40_002 }]
+  expect input_indexes(original)[4..7] == [5, 32_768, 65_536] and original.find(0) == 40_000
+
+  expect other.find(32_768) == 32_767 and other.ties() == [Tie { start: 39_999, end: 40_001 }]
 }

@@ -95,3 +95,11 @@ test "reversing the only key leaves tied rows in input order, and missing values
   ordering.reverse(0)
   expect ordering.sorted().map(pupil => pupil.0) == ["Cy", "Ann", "Bo", "Di"]
 }
+
+test "reversing a key that's missing for everyone leaves the next key's order" {
+  var ordering = Ordering(["Cy", "Ann", "Bo"].map(who => employee(who, "Sales", "")))
+  ordering.then_by_optional("hired", hired)
+  ordering.then_by("name", name)
+  expect ordering.reverse(0) == :descending and names(ordering) == "Ann Bo Cy"
+  expect ordering.deciding_key(0, 2)?.index == 1
+}

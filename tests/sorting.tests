@@ -1,4 +1,5 @@
 import multisort { DecidingKey, Direction, Missing, Ordering, Tie }
+import unicode
 import ./helpers { input_indexes, itself }
 import ./staff { Employee, department, hired, name, names, staff, staff_table }
 
@@ -96,4 +97,29 @@ test "records may borrow and needn't be copied, and a key may be a tuple" {
   var ordering = Ordering(line.words().map(text => Word { text }))
   ordering.then_by("shape", shape)
   expect List.filled_by(4, at => ordering.at(at).text) == ["Fig", "date", "pear", "apple"]
+}
+
+fn distance(number: Int, origin: Int) -> Int { (number - origin).abs() }
+
+test "two keys may have the same name, and their indexes tell them apart" {
+  var ordering = Ordering<Int>([7, 13, 9, 11, 10])
+  ordering.then_by("distance", distance(_, 10))
+  ordering.then_by("distance", distance(_, 20))
+  expect ordering.sorted() == [10, 11, 9, 13, 7] and ordering.ties().is_empty()
+  expect ordering.deciding_key(0, 1) == DecidingKey { index: 0, name: "distance" }
+  expect ordering.deciding_key(1, 2) == DecidingKey { index: 1, name: "distance" }
+  ordering.reverse(1)
+  expect ordering.sorted() == [10, 9, 11, 7, 13]
+}
+
+fn lower_case(text: Text) -> Text { unicode.lower(text) }
+
+test "texts compare by their bytes, unless the key puts them in lower case" {
+  texts: List<Text> = ["bob", "Émile", "Zoe", "adam", "Bob"]
+  var by_bytes = Ordering(texts), by_letters = Ordering(texts)
+  by_bytes.then_by("text", itself)
+  expect by_bytes.sorted() == ["Bob", "Zoe", "adam", "bob", "Émile"] and by_bytes.ties().is_empty()
+  by_letters.then_by("text", lower_case)
+  expect by_letters.sorted() == ["adam", "bob", "Bob", "Zoe", "Émile"]
+  expect by_letters.ties() == [Tie { start: 1, end: 3 }]
 }
