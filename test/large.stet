@@ -2,31 +2,10 @@
 // long each part took. An argument sets the number of rows.
 
 import multisort { Ordering }
-import random
+import ./support/measure { check, timed }
+import ./support/staff { department, hired, make_staff, name }
 
-data Employee { id: Int, department: Text, hired: Int?, name: Text }
-
-fn department(employee: Employee) -> Text { employee.department }
-fn hired(employee: Employee) -> Int? { employee.hired }
-fn name(employee: Employee) -> Text { employee.name }
-
-fn make_staff(count: Size) -> List<Employee> {
-  var rng = random.new(1)
-  List.filled_by(count, id => Employee {
-    id,
-    department: "department {rng.below(50)}",
-    hired: if rng.below(10) == 0 { none } else { rng.below(10_000) },
-    name: "name {rng.below(1000)}",
-  })
-}
-
-fn timed(label: Str, work: fn()) {
-  start = Clock.monotonic()
-  work()
-  Console.print("{label}: {Clock.monotonic() - start}")
-}
-
-fn main() -> u8 {
+fn main() {
   count = if Env.args() is [arg] {
     arg.to_int() else panic("expected a number of rows")
   } else {
@@ -61,8 +40,6 @@ fn main() -> u8 {
     expected.sort_by(it => (it.department[..], it.hired is none, -(it.hired else 0), it.name[..]))
   })
 
-  is_right = ordering.sorted() == expected
-    and ordering.ties().sum(tie => tie.end - tie.start - 1) == tied_pairs
-  if not is_right { Log.line("the ordering is wrong") }
-  if is_right { 0 } else { 1 }
+  check(ordering.sorted() == expected)
+  check(ordering.ties().sum(tie => tie.end - tie.start - 1) == tied_pairs)
 }

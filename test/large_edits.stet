@@ -3,35 +3,21 @@
 
 import multisort { Ordering, Tie }
 import random
+import ./support/measure { check, timed }
+import ./support/staff { Hire, hire }
 
 const count = 1_000_000
 const singles = 1000
 
-data Employee { id: Int, department: Text, hired: Int }
-
-fn department(employee: Employee) -> Text { employee.department }
-fn hired(employee: Employee) -> Int { employee.hired }
+fn department(employee: Hire) -> Text { employee.department }
+fn hired(employee: Hire) -> Int { employee.day }
 fn constant(_number: Int) -> Int { 0 }
 
-fn hire(id: Int, edit rng: random.Rng) -> Employee {
-  Employee { id, department: "department {rng.below(50)}", hired: rng.below(10_000) }
-}
-
-fn table_of(take staff: List<Employee>) -> Ordering<Employee> {
+fn table_of(take staff: List<Hire>) -> Ordering<Hire> {
   var ordering = Ordering(staff)
   ordering.then_by("department", department)
   ordering.then_by("hired", hired, :descending)
   ordering
-}
-
-fn timed(label: Str, work: fn()) {
-  start = Clock.monotonic()
-  work()
-  Console.print("{label}: {Clock.monotonic() - start}")
-}
-
-fn check(is_right: Bool) {
-  if not is_right { panic("the ordering is wrong") }
 }
 
 fn halve_one_tie() {
@@ -50,7 +36,7 @@ fn halve_one_tie() {
 // `staff` has the record that each input index should lead to.
 fn edit_staff() {
   var rng = random.new(1)
-  var staff: List<Employee?> = List.filled_by(count, id => some(hire(id, edit rng)))
+  var staff: List<Hire?> = List.filled_by(count, id => some(hire(id, edit rng)))
   var ordering = table_of(staff.filter_map(employee => employee))
 
   timed("replace {singles} one by one", () => {
@@ -87,7 +73,7 @@ fn edit_staff() {
 
   var expected = staff.filter_map(employee => employee)
   check(ordering.ties() == table_of(expected).ties())
-  expected.sort_by(it => (it.department[..], -it.hired))
+  expected.sort_by(it => (it.department[..], -it.day))
   check(ordering.sorted() == expected)
   timed("find {count / 10} input indexes", () => {
     for id in 0..count by 10 {

@@ -2,27 +2,13 @@
 // took, and how long the table took to sort.
 
 import multisort { Direction, Ordering }
-import random
+import ./support/measure { check, timed }
+import ./support/staff { Employee, department, hired, make_staff, name }
 
 const count = 1_000_000
 
-data Employee { id: Int, department: Text, hired: Int?, name: Text }
-
-fn department(employee: Employee) -> Text { employee.department }
-fn hired(employee: Employee) -> Int? { employee.hired }
-fn name(employee: Employee) -> Text { employee.name }
 fn thousands(number: Int) -> Int { number / 1000 }
 fn itself(number: Int) -> Int { number }
-
-fn timed(label: Str, work: fn()) {
-  start = Clock.monotonic()
-  work()
-  Console.print("{label}: {Clock.monotonic() - start}")
-}
-
-fn check(is_right: Bool) {
-  if not is_right { panic("the ordering is wrong") }
-}
 
 fn reverse_numbers() {
   numbers = List.filled_by(count, number => number)
@@ -53,14 +39,7 @@ fn table_of(staff: [Employee], reversed: Int) -> Ordering<Employee> {
 }
 
 fn reverse_staff() {
-  var rng = random.new(1)
-  staff = List.filled_by(count, id => Employee {
-    id,
-    department: "department {rng.below(50)}",
-    hired: if rng.below(10) == 0 { none } else { rng.below(10_000) },
-    name: "name {rng.below(1000)}",
-  })
-
+  staff = make_staff(count)
   var ordering = table_of(staff, 0)
   for key in 0..3 {
     timed("reverse key {key}", () => { ordering.reverse(key) })

@@ -2,14 +2,7 @@
 # Builds and runs a program whose tasks sort by arrays of 128 numbers. The build works out how much
 # stack their calls may take, and has to give no warning.
 set -eu
-
-package=$PWD
-folder=$(mktemp -d)
-trap 'rm -rf "$folder"' EXIT
-stet new "$folder/user" tool empty
-cd "$folder/user"
-stet add "$package" acme/multisort
-rm -f src/*.tests
+. test/support/new_user.sh
 
 cat > src/main.stet <<'END'
 import acme/multisort { Ordering }

@@ -3,6 +3,7 @@
 import io
 import multisort { Ordering }
 import settings
+import ./support/measure { check }
 
 const status_file: Path = "/proc/self/status"
 
@@ -39,9 +40,7 @@ fn peak_megabytes() -> Int {
 fn main() -> u8 {
   orders = List.filled_by(20_000, _ => make_order())
   for order in orders {
-    if List.filled_by(5, at => order.input_index(at)) != [3, 1, 4, 2, 0] {
-      panic("the ordering is wrong")
-    }
+    check(List.filled_by(5, at => order.input_index(at)) == [3, 1, 4, 2, 0])
   }
 
   if not io.exists(status_file) and settings.path("SKIP_FILE") is some(file) {

@@ -3,14 +3,7 @@
 # package. Proofs there don't go as they do in proved.stet: they can't name anything internal, and
 # they have to prove the package's claims again for her types, without proofs/found.
 set -eu
-
-package=$PWD
-folder=$(mktemp -d)
-trap 'rm -rf "$folder"' EXIT
-stet new "$folder/user" tool empty
-cd "$folder/user"
-stet add "$package" acme/multisort
-rm -f src/*.tests
+. test/support/new_user.sh
 
 sed -n '/^## Proving that your own list/,/^```$/p' "$package/README.md" | sed '1,/^```stet$/d; $d' \
   > src/main.stet

@@ -3,14 +3,7 @@
 # at either end, keys of several types, a long chain, and a table that was edited. Her program makes
 # every call that changes a table, so the package's claims about those are proved for her types too.
 set -eu
-
-package=$PWD
-folder=$(mktemp -d)
-trap 'rm -rf "$folder"' EXIT
-stet new "$folder/user" tool empty
-cd "$folder/user"
-stet add "$package" acme/multisort
-rm -f src/*.tests
+. test/support/new_user.sh
 
 cat > src/main.stet <<'END'
 import acme/multisort { Direction, Missing, Ordering }

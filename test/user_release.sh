@@ -3,14 +3,7 @@
 # cover. That fails if the package makes its users prove something, as a `proved require` on a pub
 # function does.
 set -eu
-
-package=$PWD
-folder=$(mktemp -d)
-trap 'rm -rf "$folder"' EXIT
-stet new "$folder/user" tool empty
-cd "$folder/user"
-stet add "$package" acme/multisort
-rm -f src/*.tests
+. test/support/new_user.sh
 
 cat > src/main.stet <<'END'
 import acme/multisort { Ordering }
