@@ -1,10 +1,8 @@
 // Remembers what one key function returned for each row, so that it's never asked twice.
 
 import ./page { Page, Slot, page_size }
+import ./rows { Row }
 import ./rule { answer, comparable }
-
-// A row is where a record is kept. Rows are in input order, and sorting doesn't change them.
-pub type Row = Int
 
 // A million rows then have about as many books as a book has pages, which makes the least to copy.
 const pages_in_book = 64

@@ -5,10 +5,10 @@
 // argument can't be edited, so changing the values makes a new column that shares the old ones.
 // A proof can't see that argument either, so Column's claims say what the functions do.
 
-import ./cache { Cache, Row }
-import ./criterion { Criterion, compare_by }
-import ./ranks { Ranks, Refinement, compare_in, next_key_decides, ranks_by, record_in }
-import ./removal { are_emptied, picks, rise_below }
+import ./cache { Cache }
+import ./criterion { Criterion }
+import ./ranks { Ranks, Refinement, compare_in, next_key_decides, ranks_by }
+import ./rows { Row, are_emptied, picks, record_in, rise_below }
 import ./rule { Comparison, Rule, answer }
 
 pub type Column<T> {

@@ -1,8 +1,7 @@
 // Says which input index each row has. A row's number is its input index until the empty rows are
 // dropped, and after that the two are still in the same order.
 
-import ./cache { Row }
-import ./removal { rise_below }
+import ./rows { Row, rise_below }
 
 pub type Indexes {
   // The input index of each row that was there when empty ones were last dropped.

@@ -1,8 +1,8 @@
 // Puts new rows into a sorted list, at the places that a Placement found for them.
 
-import ./cache { Row }
 import ./placement { Place, are_right }
 import ./ranks { Ranks, neighbors_give_order }
+import ./rows { Row }
 
 // Adds each place's row to the sorted rows, along with whether it ties with the one before it.
 internal fn merge_rows<T>(

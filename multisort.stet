@@ -6,7 +6,6 @@
 
 pub module
 
-import ./cache { Row }
 import ./column {
   Column, drops_rows, filled_column_breaks_ties, forgetting_leaves_enough, moves_rows,
   renumbering_leaves_enough,
@@ -17,14 +16,14 @@ import ./merge { merge_rows, positions_from, positions_of }
 import ./placement { Place, Placement }
 import ./ranks {
   Ranks, Refinement, compare_in, first_keys_decide, first_keys_keep_order, more_records_keep_ranks,
-  neighbors_give_order, no_keys_tie_all, ranks_by, record_in, rows_hold_every_record,
-  ties_are_neighbors,
+  neighbors_give_order, no_keys_tie_all, ranks_by, rows_hold_every_record, ties_are_neighbors,
 }
 import ./removal {
-  are_emptied, drop_empty_rows, emptying_keeps_order, old_numbers_keep_order, picks, remove_rows,
-  renumbering_keeps_order, rise_below, take_records,
+  drop_empty_rows, emptying_keeps_order, old_numbers_keep_order, remove_rows,
+  renumbering_keeps_order, take_records,
 }
 import ./reversal { reversal_is_sound, reversal_of, reverse_groups, reverses, reversing_keeps_ties }
+import ./rows { Row, are_emptied, picks, record_in, rise_below }
 import ./rule { Comparison, Rule, answer }
 
 pub type Direction = rule.Direction

@@ -1,11 +1,9 @@
 // Finds where new rows go among rows that are already sorted, one key at a time.
 
-import ./cache { Row }
 import ./column { Column, filled_column_breaks_ties }
 import ./criterion { Criterion }
-import ./ranks {
-  Ranks, Refinement, extends, more_records_keep_ranks, neighbors_give_order, ranks_by,
-}
+import ./ranks { Ranks, Refinement, more_records_keep_ranks, neighbors_give_order, ranks_by }
+import ./rows { Row, extends }
 
 type Span { start: Int, end: Int }
 

@@ -6,7 +6,7 @@
 
 import ./criterion { compare_by }
 import ./multisort { Direction, Missing, Ordering }
-import ./removal { rise_below }
+import ./rows { rise_below }
 import ./rule { Rule, comparable }
 
 pub data Sample { number: Int?, text: Text }

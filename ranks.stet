@@ -1,8 +1,8 @@
 // Stands a number in for each record, so that the proofs about sorting and inserting are just about
 // numbers. Nothing here runs.
 
-import ./cache { Row }
 import ./criterion { Criterion, compare_by, later_keys_never_overrule }
+import ./rows { Row, extends, held_rows, record_in }
 import ./rule { Comparison }
 
 // A rank for each row. A lower one goes first, and equal ones tie. It holds what the ranks are
@@ -13,10 +13,6 @@ pub spec fn Ranks.size(self) -> Int { @records.size }
 
 // True if the row holds a record. Only such a row's rank means anything.
 pub spec fn Ranks.has(self, row: Row) -> Bool { record_in(@records, row) is not none }
-
-pub spec fn record_in<T>(records: [T?], row: Row) -> T? {
-  if 0 <= row < records.size { records[row] } else { none }
-}
 
 // Compares the records in two rows, or returns none if either has none.
 pub spec fn compare_in<T>(chain: [Criterion<T>], records: [T?], a: Row, b: Row) -> Comparison? {
@@ -127,23 +123,6 @@ pub proof fn ties_are_neighbors<T>(ranks: Ranks<T>, rows: [Row], is_tied: [Bool]
   claim ranks.is_tied(rows[at]) == (is_tied[at] or (at + 1 < rows.size and is_tied[at + 1]))
 }
 
-// The rows that hold a record, in input order.
-pub spec fn held_rows<T>(records: [T?]) -> [Row] {
-  claim identical(
-    result.map(row => record_in(records, row)),
-    records.filter(held => held is not none),
-  )
-  claim every row in result { record_in(records, row) is not none }
-  claim every row, held in records { held is none or result.has(row) }
-  claim every later, row in result {
-    every earlier in 0..later { result[earlier] < row }
-  }
-
-  if records.size == 0 { return [] }
-  last = records.size - 1
-  held_rows(records[..last]) + if records[last] is none { [] } else { [last] }
-}
-
 pub proof fn rows_hold_every_record<T>(ranks: Ranks<T>, rows: [Row]) {
   require ranks.has_just(rows), ranks.orders(rows)
   claim is_permutation(rows, held_rows(ranks.records))
@@ -188,12 +167,6 @@ pub spec fn ranks_by<T>(chain: [Criterion<T>], records: [T?]) -> Ranks<T> {
   }
 
   ranks
-}
-
-// True if each record in `first` is in the same row of `records`.
-pub spec fn extends<T>(records: [T?], first: [T?]) -> Bool {
-  first.size <= records.size
-    and every row, record in first { record is none or identical(records[row], record) }
 }
 
 // New records change the old ones' ranks, but not how those compare.

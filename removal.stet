@@ -1,8 +1,8 @@
 // Takes rows out of a sorted list, and closes the gaps.
 
-import ./cache { Row }
 import ./criterion { Criterion }
-import ./ranks { Ranks, compare_in, held_rows, more_records_keep_ranks, ranks_by, record_in }
+import ./ranks { Ranks, more_records_keep_ranks, ranks_by }
+import ./rows { Row, are_emptied, held_rows, picks, record_in, rise_below }
 
 // Removes the rows at the positions in `gone`, along with whether each tied with the one before it.
 internal fn remove_rows<T>(
@@ -78,13 +78,6 @@ internal fn take_records<T>(edit records: [T?], rows: [Row]) -> List<T> {
   }
 
   taken
-}
-
-// True if `after` is `before`, with no record in these rows.
-pub spec fn are_emptied<T>(after: [T?], before: [T?], rows: [Row]) -> Bool {
-  after.size == before.size and every row, held in after {
-    identical(held, if rows.has(row) { none } else { before[row] })
-  }
 }
 
 // Closes up the records, and gives `rows` their new numbers. Returns the old number of each new
@@ -207,13 +200,6 @@ proof fn renumbering_keeps_comparisons<T>(
   }
 }
 
-// True if the numbers are in `0..limit`, and each is higher than the last.
-pub spec fn rise_below(numbers: [Int], limit: Int) -> Bool {
-  every later, number in numbers {
-    0 <= number < limit and every earlier in 0..later { numbers[earlier] < number }
-  }
-}
-
 // Removes the item at each of these positions. No other item moves twice.
 fn close_gaps<Item: Plain>(edit items: List<Item>, gone: [Int]) {
   proved require rise_below(gone, items.size)
@@ -234,13 +220,6 @@ fn close_gaps<Item: Plain>(edit items: List<Item>, gone: [Int]) {
   }
 
   items.truncate(items.size - gone.size)
-}
-
-// True if `part` is the items that `whole` has at these indexes.
-pub spec fn picks<Item: Exact>(part: [Item], whole: [Item], indexes: [Int]) -> Bool {
-  part.size == indexes.size and every at, index in indexes {
-    0 <= index < whole.size and identical(part[at], whole[index])
-  }
 }
 
 // The numbers in `0..limit` that aren't in `gone`.

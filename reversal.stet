@@ -4,10 +4,10 @@
 // that this key leaves tied too. Reversing the key only changes the order of each group's runs.
 // Groups and runs are marked as ties are, by whether each row is tied to the one before it.
 
-import ./cache { Row }
 import ./column { Column }
 import ./criterion { Criterion, compare_by, later_keys_never_overrule }
-import ./ranks { Ranks, neighbors_give_order, ranks_by, record_in }
+import ./ranks { Ranks, neighbors_give_order, ranks_by }
+import ./rows { Row, record_in }
 
 // Puts the runs of each group in the opposite order, apart from a run of missing values.
 internal fn reverse_groups<T>(
