@@ -131,7 +131,7 @@ fn Column.change(edit self, change: Change, records: [T?], rows: [Row]) {
 
 // Says where row a goes in relation to row b. Both have to have been filled.
 pub fn Column.compare(self, a: Row, b: Row) -> Comparison {
-  claim if @verdict(a, b) is some(verdict) { result == verdict }
+  claim if @compare_afresh(a, b) is some(afresh) { result == afresh }
 
   @comparer(a, b)
 }
@@ -145,7 +145,7 @@ pub fn Column.is_missing(self, row: Row) -> Bool {
 
 // `is_tied` says which rows the earlier keys tie with the one before, and this returns which of
 // them this key ties too. It's quicker than a call of `compare` for each.
-pub fn Column.tie_marks(self, rows: [Row], is_tied: [Bool]) -> List<Bool> {
+pub fn Column.narrow_ties(self, rows: [Row], is_tied: [Bool]) -> List<Bool> {
   claim narrows_ties(result, is_tied, rows, @criterion, @sources)
 
   @marker.apply(rows, is_tied) else panic("a marker always returns marks")
@@ -183,7 +183,7 @@ fn Column.sort(self, edit rows: [Row], step: ProofOnly<Refinement<T>>) {
 
   prove if rows.size > 1 {
     every a in rows {
-      every b in rows { @verdict(a, b) == step.fine.compare(a, b) }
+      every b in rows { @compare_afresh(a, b) == step.fine.compare(a, b) }
     }
   } by {
     prove rows[0] != rows[1]
@@ -225,14 +225,15 @@ pub spec fn Column.breaks_ties(self, step: Refinement<T>) -> Bool {
   step.keeps_order() and every a in 0..step.coarse.size() {
     every b in 0..step.coarse.size() {
       if step.coarse.ties(a, b) {
-        @verdict(a, b) == step.fine.compare(a, b) and @verdict(a, a) == :tied
+        @compare_afresh(a, b) == step.fine.compare(a, b) and @compare_afresh(a, a) == :tied
       }
     }
   }
 }
 
-// How two rows' records compare, or none if either row hasn't been filled.
-pub spec fn Column.verdict(self, a: Row, b: Row) -> Comparison? {
+// How two rows' records would compare if the key were called afresh, or none if either row hasn't
+// been filled.
+pub spec fn Column.compare_afresh(self, a: Row, b: Row) -> Comparison? {
   @criterion.compare(try @sources.get(a), try @sources.get(b))
 }
 
@@ -262,7 +263,7 @@ pub proof fn filled_column_breaks_ties<T>(
   prove every a in 0..records.size {
     every b in 0..records.size {
       if coarse.ties(a, b) {
-        column.verdict(a, b) == fine.compare(a, b) and column.verdict(a, a) == :tied
+        column.compare_afresh(a, b) == fine.compare(a, b) and column.compare_afresh(a, a) == :tied
       }
     }
   } by {
@@ -320,7 +321,7 @@ fn hide<T, K: Ordered + Copy + Owned>(take typed: Typed<T, K>) -> Column<T> {
   Column {
     comparer: compare_rows(_, _, state),
     lacks_value: lacks_value(_, state),
-    marker: Marker { function: tie_marks(_, _, state) },
+    marker: Marker { function: narrowed_marks(_, _, state) },
     changer: Changer { function: changed(_, _, _, state) },
     criterion: state.criterion,
     sources: state.sources,
@@ -339,7 +340,7 @@ fn lacks_value<T, K: Ordered + Copy + Owned>(row: Row, typed: Frozen<Typed<T, K>
   typed.cache.value(row) is none
 }
 
-fn tie_marks<T, K: Ordered + Copy + Owned>(
+fn narrowed_marks<T, K: Ordered + Copy + Owned>(
   rows: [Row],
   is_tied: [Bool],
   typed: Frozen<Typed<T, K>>,

@@ -58,7 +58,7 @@ test "a column marks the rows that it and the earlier keys both tie with the one
 
   // Row 4 has no value, and nothing needs it to.
   rows: List<Row> = [0, 3, 1, 4, 2, 5]
-  expect column.tie_marks(rows, [false, true, true, false, false, true])
+  expect column.narrow_ties(rows, [false, true, true, false, false, true])
     == [false, true, false, false, false, true]
-  expect column.tie_marks([0, 3], [false, false]) == [false, false]
+  expect column.narrow_ties([0, 3], [false, false]) == [false, false]
 }

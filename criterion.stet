@@ -30,7 +30,7 @@ pub fn Criterion.reversed(self) -> Criterion<T> { Criterion { ..self, rule: @rul
 
 // A key may panic on records that it's never asked about. Those count as missing, so that any two
 // records can be compared.
-pub spec fn Criterion.is_missing(self, record: T) -> Bool { @judge.verdict(record, record) is none }
+pub spec fn Criterion.is_missing(self, record: T) -> Bool { @judge.compare(record, record) is none }
 
 // Says where record a goes in relation to record b.
 pub spec fn Criterion.compare(self, a: T, b: T) -> Comparison {
@@ -39,13 +39,13 @@ pub spec fn Criterion.compare(self, a: T, b: T) -> Comparison {
     (true, false) => if @rule.missing == :first { :before } else { :after }
     (false, true) => if @rule.missing == :last { :before } else { :after }
     (false, false) => match @rule.direction {
-      :ascending => @judge.verdict(a, b) else :tied
-      :descending => @judge.verdict(b, a) else :tied
+      :ascending => @judge.compare(a, b) else :tied
+      :descending => @judge.compare(b, a) else :tied
     }
   }
 }
 
-spec fn Judge.verdict(self, a: T, b: T) -> Comparison? {
+spec fn Judge.compare(self, a: T, b: T) -> Comparison? {
   if @ask(a, b) returns _ { @ask(a, b) } else { none }
 }
 

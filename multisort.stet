@@ -260,7 +260,7 @@ fn Ordering.refine(edit self, take name: Text, take column: Column<T>) {
       }
     }
 
-    split(edit @rows, edit @is_tied, tie, column, proof_only(step))
+    sort_tie(edit @rows, edit @is_tied, tie, column, proof_only(step))
   }
 
   prove every at in 1..@rows.size {
@@ -315,7 +315,7 @@ fn Ordering.tied_rows(self) -> List<Row> {
 }
 
 // Sorts one tie by the next key, and marks the rows in it that still tie.
-fn split<T>(
+fn sort_tie<T>(
   edit rows: [Row],
   edit is_tied: [Bool],
   tie: Tie,
@@ -418,13 +418,13 @@ fn Ordering.next_tie_marks(self, is_tied: [Bool], index: Int) -> List<Bool> {
   proof filled_column_breaks_ties(column, @chain()[..index], @records)
   prove every at in 1..@size() {
     if is_tied[at] {
-      column.verdict(@rows[at - 1], @rows[at]) == fine.compare(@rows[at - 1], @rows[at])
+      column.compare_afresh(@rows[at - 1], @rows[at]) == fine.compare(@rows[at - 1], @rows[at])
     } else {
       fine.at(@rows[at - 1]) != fine.at(@rows[at])
     }
   }
 
-  column.tie_marks(@rows, is_tied)
+  column.narrow_ties(@rows, is_tied)
 }
 
 // Adds a record where the keys put it, after any that it ties with, and returns its position. The
@@ -614,7 +614,7 @@ fn Ordering.vacate(edit self, positions: [Int]) -> List<T> {
   }
 
   rows = @rows_at(positions)
-  gone = in_order(positions, @size())
+  gone = sorted_without_repeats(positions, @size())
   prove rows == leaving
   spec chain = chain_of(@keys)
   proof positions_name_rows(ranks_by(chain, @records), @rows, positions, gone, rows)
@@ -625,7 +625,8 @@ fn Ordering.vacate(edit self, positions: [Int]) -> List<T> {
   removed
 }
 
-// A `require` on the calls for many would do the same, but with a warning in each user's program.
+// Returns the row at each position, and panics if one is out of range. A `require` on the calls for
+// many would refuse those too, but with a warning in each user's program.
 fn Ordering.rows_at(self, positions: [Int]) -> List<Row> {
   claim picks(result, @rows, positions)
 
@@ -675,7 +676,8 @@ fn forget_values<T>(
   }
 }
 
-fn in_order(positions: [Int], _size: Size) -> List<Int> {
+// Sorts the positions, and panics if one is given twice. Both calls for many rely on this check.
+fn sorted_without_repeats(positions: [Int], _size: Size) -> List<Int> {
   proved require every position in positions { 0 <= position < _size }
   claim is_permutation(result, positions) and rise_below(result, _size)
 
@@ -1011,7 +1013,7 @@ fn Ordering.first_difference(self, a: Row, b: Row) -> Difference? {
     invariant compare_in(chain[..index], @records, a, b) == :tied
 
     proof filled_column_breaks_ties(key.column, chain[..index], @records)
-    prove key.column.verdict(a, b) == compare_in(chain[..index + 1], @records, a, b)
+    prove key.column.compare_afresh(a, b) == compare_in(chain[..index + 1], @records, a, b)
     proof first_keys_decide(chain, index + 1, @records, a, b)
     comparison = key.column.compare(a, b)
     if comparison != :tied {

@@ -33,11 +33,12 @@ spec fn Group.is_right<T>(self, arrivals: [Row], sorted: [Row], ranks: Ranks<T>)
 
 // True if the groups have the first `count` arrivals between them, in order.
 spec fn cover(groups: [Group], count: Int) -> Bool {
-  count == start_of(groups, groups.size)
-    and every at, group in groups { group.arrivals.start == start_of(groups, at) }
+  count == arrivals_before(groups, groups.size)
+    and every at, group in groups { group.arrivals.start == arrivals_before(groups, at) }
 }
 
-spec fn start_of(groups: [Group], at: Int) -> Int {
+// How many arrivals are in the groups before this one.
+spec fn arrivals_before(groups: [Group], at: Int) -> Int {
   if 0 < at <= groups.size { groups[at - 1].arrivals.end } else { 0 }
 }
 
@@ -202,7 +203,8 @@ proof fn newly_tied_row_is_needed<T>(
 }
 
 spec fn group_with(groups: [Group], arrival: Int) -> Group {
-  require 0 <= arrival < start_of(groups, groups.size), cover(groups, start_of(groups, groups.size))
+  require 0 <= arrival < arrivals_before(groups, groups.size),
+    cover(groups, arrivals_before(groups, groups.size))
   claim groups.has(result) and result.arrivals.start <= arrival < result.arrivals.end
 
   groups[groups.find_where(group => arrival < group.arrivals.end) else 0]
@@ -222,9 +224,9 @@ fn Placement.refine<T>(
   @sort_groups(sorted, column, step)
   groups = @groups.take()
   for done, group in groups {
-    invariant @has_right_groups(sorted, step.fine, start_of(groups, done))
+    invariant @has_right_groups(sorted, step.fine, arrivals_before(groups, done))
 
-    if group.is_tie() { @split(group, sorted, column, step) } else { @groups.push(group) }
+    if group.is_tie() { @split_group(group, sorted, column, step) } else { @groups.push(group) }
   }
 }
 
@@ -244,11 +246,11 @@ fn Placement.sort_groups<T>(
     }
 
     invariant every at, row in @arrivals {
-      at < start_of(@groups, done) or row == (old @arrivals)[at]
+      at < arrivals_before(@groups, done) or row == (old @arrivals)[at]
     }
 
     invariant every at in 1..@arrivals.size {
-      at >= start_of(@groups, done) or step.fine.precedes(@arrivals[at - 1], @arrivals[at])
+      at >= arrivals_before(@groups, done) or step.fine.precedes(@arrivals[at - 1], @arrivals[at])
     }
 
     column.sort_part(edit @arrivals, group.arrivals.start, group.arrivals.end, step)
@@ -258,7 +260,7 @@ fn Placement.sort_groups<T>(
 }
 
 // Adds a group for each value that the key has among this group's arrivals, which are sorted by it.
-fn Placement.split<T>(
+fn Placement.split_group<T>(
   edit self,
   group: Group,
   sorted: [Row],
@@ -307,7 +309,7 @@ fn find_tied<T>(
   claim result.is_run(sorted, step.fine, step.fine.at(row))
 
   prove every at in span.start..span.end {
-    column.verdict(sorted[at], row) == step.fine.compare(sorted[at], row)
+    column.compare_afresh(sorted[at], row) == step.fine.compare(sorted[at], row)
   }
 
   start = span.start

@@ -46,7 +46,7 @@ internal fn reverse_groups<T>(
       if in_group[at] { step.after.is_in_place(rows, is_tied, at) } else { not is_tied[at] }
     }
 
-    end = end_of(in_group, start)
+    end = tie_end(in_group, start)
 
     // The key may not have been computed for a row that's alone.
     if end - start > 1 {
@@ -148,8 +148,8 @@ fn without_missing<T>(
   }
 
   match column.criterion.rule.missing {
-    :first if column.is_missing(rows[start]) => (end_of(in_run, start), end)
-    :last if column.is_missing(rows[end - 1]) => (start, start_of(in_run, end - 1))
+    :first if column.is_missing(rows[start]) => (tie_end(in_run, start), end)
+    :last if column.is_missing(rows[end - 1]) => (start, tie_start(in_run, end - 1))
     else => (start, end)
   }
 }
@@ -194,7 +194,7 @@ fn reverse_runs<T>(
       if in_run[at] { step.is_backward(rows, is_tied, at) } else { not is_tied[at] }
     }
 
-    run_end = end_of(in_run, run_start)
+    run_end = tie_end(in_run, run_start)
     prove run_end <= end
     prove every at in run_start..run_end { step.runs.at(rows[at]) == step.runs.at(rows[run_start]) }
     turn_round(edit rows, edit is_tied, run_start, run_end)
@@ -218,7 +218,7 @@ fn turn_round(edit rows: [Row], edit is_tied: [Bool], start: Int, end: Int) {
 }
 
 // Returns where the marked tie that has this position starts.
-fn start_of(is_tied: [Bool], position: Int) -> Int {
+fn tie_start(is_tied: [Bool], position: Int) -> Int {
   proved require 0 <= position < is_tied.size
   claim 0 <= result <= position and not is_tied[result]
   claim every at in result + 1..position + 1 { is_tied[at] }
@@ -229,7 +229,7 @@ fn start_of(is_tied: [Bool], position: Int) -> Int {
 }
 
 // Returns the first position after the marked tie that has this one.
-fn end_of(is_tied: [Bool], position: Int) -> Int {
+fn tie_end(is_tied: [Bool], position: Int) -> Int {
   proved require 0 <= position < is_tied.size
   claim position < result and is_edge(is_tied, result)
   claim every at in position + 1..result { is_tied[at] }
