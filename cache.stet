@@ -1,8 +1,9 @@
 // Remembers what one key function returned for each row, so that it's never asked twice.
 
+import ./ask { ask_key }
 import ./page { Page, Slot, page_size }
 import ./rows { Row }
-import ./rule { answer, comparable }
+import ./rule { comparable }
 
 // A million rows then have about as many books as a book has pages, which makes the least to copy.
 const pages_in_book = 64
@@ -72,7 +73,7 @@ pub fn Cache.fill<K: Ordered + Copy + Owned>(edit self, rows: [Row], key: fn(Row
 
   claim every row: Row {
     if row >= 0 and @has(row) and not (old self).has(row) {
-      answer(key, row) returns _ and answer(key, row) is some(given) and @holds(row, given.value)
+      ask_key(key, row) returns _ and ask_key(key, row) is some(given) and @holds(row, given.value)
     }
   }
 

@@ -5,11 +5,12 @@
 // argument can't be edited, so changing the values makes a new column that shares the old ones.
 // A proof can't see that argument either, so Column's claims say what the functions do.
 
+import ./ask { ask_comparer, ask_key, ask_lacks_value }
 import ./cache { Cache }
 import ./criterion { Criterion }
 import ./ranks { Ranks, Refinement, compare_in, next_key_decides, ranks_by }
 import ./rows { Row, are_emptied, picks, record_in, rise_below }
-import ./rule { Comparison, Rule, answer }
+import ./rule { Comparison, Rule }
 
 pub type Column<T> {
   comparer: fn(Row, Row) -> Comparison,
@@ -23,20 +24,21 @@ pub type Column<T> {
   claim every a: Row {
     every b: Row {
       if @sources.get(a) is some(x) and @sources.get(b) is some(y) {
-        ask(@comparer, a, b) returns _ and ask(@comparer, a, b) == @criterion.compare(x, y)
+        ask_comparer(@comparer, a, b) returns _
+          and ask_comparer(@comparer, a, b) == @criterion.compare(x, y)
       }
     }
   }
   claim every row: Row {
     if @sources.get(row) is some(record) {
-      ask_about(@lacks_value, row) returns _
-        and ask_about(@lacks_value, row) == @criterion.is_missing(record)
+      ask_lacks_value(@lacks_value, row) returns _
+        and ask_lacks_value(@lacks_value, row) == @criterion.is_missing(record)
     }
   }
   // Its marks agree with those comparisons.
   claim every rows: List<Row> {
     every is_tied: List<Bool> {
-      if @marker.apply(rows, is_tied) returns some(marks) {
+      if @marker.ask(rows, is_tied) returns some(marks) {
         narrows_ties(marks, is_tied, rows, @criterion, @sources)
       }
     }
@@ -45,7 +47,7 @@ pub type Column<T> {
   claim every change: Change {
     every records: List<T?> {
       every rows: List<Row> {
-        if @changer.apply(change, records, rows) returns some(next) {
+        if @changer.ask(change, records, rows) returns some(next) {
           identical(next.criterion, criterion_after(change, @criterion))
             and identical(next.sources, sources_after(change, @sources, records, rows))
         }
@@ -56,18 +58,16 @@ pub type Column<T> {
 // Each is named for the method of Column that asks for it.
 type Change = fill | forget | renumber | reverse
 
-// Column's claim can only be proved of a method with an optional result (see `answer`), and not of
-// the stored function itself. It never really returns none.
+// This and Marker never really return none. ask.stet says why they have this shape.
 type Changer<T> { function: fn(Change, [T?], [Row]) -> Column<T>? }
 
-fn Changer.apply(self, change: Change, records: [T?], rows: [Row]) -> Column<T>? {
+fn Changer.ask(self, change: Change, records: [T?], rows: [Row]) -> Column<T>? {
   @function(change, records, rows)
 }
 
-// Its result is optional for the same reason.
 type Marker { function: fn([Row], [Bool]) -> List<Bool>? }
 
-fn Marker.apply(self, rows: [Row], is_tied: [Bool]) -> List<Bool>? { @function(rows, is_tied) }
+fn Marker.ask(self, rows: [Row], is_tied: [Bool]) -> List<Bool>? { @function(rows, is_tied) }
 
 // The rows that have been filled, each with the record that its value came from.
 pub type Sources<T> = SpecMap<Row, T>
@@ -83,8 +83,8 @@ type Typed<T, K: Ordered + Copy + Owned> {
   claim every row: Row { @sources.has(row) == (row >= 0 and @cache.has(row)) }
   claim every row: Row {
     if @sources.get(row) is some(record) {
-      answer(@key.value, record) returns _
-        and answer(@key.value, record) is some(given)
+      ask_key(@key.value, record) returns _
+        and ask_key(@key.value, record) is some(given)
         and @cache.holds(row, given.value)
     }
   }
@@ -126,7 +126,7 @@ pub fn Column.reverse(edit self) {
 }
 
 fn Column.change(edit self, change: Change, records: [T?], rows: [Row]) {
-  self = @changer.apply(change, records, rows) else panic("a changer always returns a column")
+  self = @changer.ask(change, records, rows) else panic("a changer always returns a column")
 }
 
 // Says where row a goes in relation to row b. Both have to have been filled.
@@ -148,7 +148,7 @@ pub fn Column.is_missing(self, row: Row) -> Bool {
 pub fn Column.narrow_ties(self, rows: [Row], is_tied: [Bool]) -> List<Bool> {
   claim narrows_ties(result, is_tied, rows, @criterion, @sources)
 
-  @marker.apply(rows, is_tied) else panic("a marker always returns marks")
+  @marker.ask(rows, is_tied) else panic("a marker always returns marks")
 }
 
 // Sorts the rows in `start..end`, which the earlier keys left tied. Those that still tie stay in
@@ -386,11 +386,6 @@ fn changed<T, K: Ordered + Copy + Owned>(
   next.sources = proof_only(sources_after(change, typed.sources, records, rows))
   hide(next)
 }
-
-// To a proof, this is none if the comparison panics.
-fn ask(comparer: fn(Row, Row) -> Comparison, a: Row, b: Row) -> Comparison? { comparer(a, b) }
-
-fn ask_about(test: fn(Row) -> Bool, row: Row) -> Bool? { test(row) }
 
 // True if `after` marks just the rows that `before` does and that the criterion ties with the row
 // before. It says nothing of a marked row unless both have been filled.

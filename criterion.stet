@@ -1,7 +1,8 @@
 // What a key says about two records. This is what the claims mean by "in order". It calls the key
 // afresh each time, so it depends on no cache, and only claims ever ask it.
 
-import ./rule { Comparison, Rule, answer }
+import ./ask { ask_key }
+import ./rule { Comparison, Rule }
 
 // A key and its rule, with the type of the key's values hidden.
 pub type Criterion<T> { judge: Judge<T>, pub readonly rule: Rule }
@@ -57,7 +58,7 @@ pub spec fn Criterion.is_for<T, K: Ordered + Copy + Owned>(
 ) -> Bool {
   @rule == rule and every a: T {
     every b: T {
-      if answer(key, a) returns some(x) and answer(key, b) returns some(y) {
+      if ask_key(key, a) returns some(x) and ask_key(key, b) returns some(y) {
         @compare(a, b) == rule.compare(x.value, y.value) and @is_missing(a) == (x.value is none)
       }
     }
@@ -67,7 +68,7 @@ pub spec fn Criterion.is_for<T, K: Ordered + Copy + Owned>(
 // Compares two records by a key's values, in ascending order.
 type Judge<T> { comparer: fn(T, T) -> Comparison? }
 
-// This is none if either value is missing, and to a proof if the key panics on either record.
+// This is none if either value is missing, or if the key gives no answer (see ask.stet).
 fn Judge.ask(self, a: T, b: T) -> Comparison? { @comparer(a, b) }
 
 fn compare_records<T, K: Ordered + Copy + Owned>(
@@ -75,8 +76,8 @@ fn compare_records<T, K: Ordered + Copy + Owned>(
   b: T,
   key: Frozen<fn(T) -> K?>,
 ) -> Comparison? {
-  x = try (try answer(key.value, a)).value
-  y = try (try answer(key.value, b)).value
+  x = try (try ask_key(key.value, a)).value
+  y = try (try ask_key(key.value, b)).value
   Rule { direction: :ascending, missing: :last }.compare(some(x), some(y))
 }
 

@@ -6,6 +6,7 @@
 
 pub module
 
+import ./ask { ask_key }
 import ./column {
   Column, drops_rows, filled_column_breaks_ties, forgetting_leaves_enough, moves_rows,
   renumbering_leaves_enough,
@@ -24,7 +25,7 @@ import ./removal {
 }
 import ./reversal { reversal_is_sound, reversal_of, reverse_groups, reverses, reversing_keeps_ties }
 import ./rows { Row, are_emptied, picks, record_in, rise_below }
-import ./rule { Comparison, Rule, answer }
+import ./rule { Comparison, Rule }
 
 pub type Direction = rule.Direction
 pub type Missing = rule.Missing
@@ -134,7 +135,7 @@ spec fn refines<T, K: Ordered + Copy + Owned>(
     every b: T {
       if verdict(before, a, b) != :tied {
         verdict(after, a, b) == verdict(before, a, b)
-      } else if answer(key, a) returns some(x) and answer(key, b) returns some(y) {
+      } else if ask_key(key, a) returns some(x) and ask_key(key, b) returns some(y) {
         verdict(after, a, b) == rule.compare(x.value, y.value)
       }
     }

@@ -52,11 +52,3 @@ pub fn comparable<K: Ordered>(take value: K?) -> K? {
   known = try take value
   if known == known { known } else { none }
 }
-
-pub data Answer<K> { value: K? }
-
-// To a proof, an optional result is none if the call panics or never ends. So this tells a key that
-// gives no answer from one whose answer is that the value is missing.
-pub fn answer<T, K: Ordered + Copy + Owned>(key: fn(T) -> K?, record: T) -> Answer<K>? {
-  Answer { value: comparable(key(record)) }
-}
