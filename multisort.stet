@@ -7,12 +7,13 @@
 pub module
 
 import ./ask { ask_key }
-import ./column {
-  Column, drops_rows, filled_column_breaks_ties, forgetting_leaves_enough, moves_rows,
-  renumbering_leaves_enough,
-}
+import ./column { Column, drops_rows, filled_column_breaks_ties }
 import ./criterion { Criterion, compare_by }
 import ./indexes { Indexes, indexes_follow_rows }
+import ./keys {
+  NamedKey, adds_key, are_filled, are_same_keys, chain_of, forget_values, have_same_values,
+  last_is_lazy, names_of, renumber_values, reverse_key, stay_lazy,
+}
 import ./merge { merge_rows, positions_from, positions_of }
 import ./placement { Place, Placement }
 import ./ranks {
@@ -23,7 +24,7 @@ import ./removal {
   drop_empty_rows, emptying_keeps_order, old_numbers_keep_order, remove_rows,
   renumbering_keeps_order, take_records,
 }
-import ./reversal { reversal_is_sound, reversal_of, reverse_groups, reverses, reversing_keeps_ties }
+import ./reversal { reversal_is_sound, reversal_of, reverse_groups, reverses }
 import ./rows { Row, are_emptied, picks, record_in, rise_below }
 import ./rule { Comparison, Rule }
 
@@ -45,28 +46,19 @@ pub type Ordering<T> {
   // The row at each position, and whether it ties with the one before it.
   rows: List<Row>,
   is_tied: List<Bool>,
-  keys: List<NamedKey<T>>,
+  internal readonly keys: List<NamedKey<T>>,
 }
   claim @is_tied.size == @rows.size and @indexes.counts_on_from(@records.size)
   // Every record is at a position, and by the next claim at only one.
-  claim ranks_by(chain_of(@keys), @records).has_just(@rows)
+  claim @ranks().has_just(@rows)
   // The rows are in the order of the keys, and those that tie are in input order.
-  claim ranks_by(chain_of(@keys), @records).orders(@rows)
-  claim ranks_by(chain_of(@keys), @records).marks_ties(@rows, @is_tied)
+  claim @ranks().orders(@rows)
+  claim @ranks().marks_ties(@rows, @is_tied)
   // Each key has a value for the records that the earlier keys leave tied, and none that has gone.
   claim are_filled(@keys, @records)
 
-type NamedKey<T> { name: Text, column: Column<T> }
-
-spec fn are_filled<T>(keys: [NamedKey<T>], records: [T?]) -> Bool {
-  every index, key in keys {
-    key.column.is_filled_for(records, ranks_by(chain_of(keys)[..index], records))
-  }
-}
-
-spec fn chain_of<T>(keys: [NamedKey<T>]) -> [Criterion<T>] { keys.map(key => key.column.criterion) }
-
-internal spec fn Ordering.chain(self) -> [Criterion<T>] { chain_of(@keys) }
+// The records' ranks by all of the keys.
+spec fn Ordering.ranks(self) -> Ranks<T> { ranks_by(chain_of(@keys), @records) }
 
 // The record that has an input index, if it's still there.
 internal spec fn Ordering.record_of(self, index: Int) -> T? {
@@ -100,22 +92,6 @@ internal spec fn Ordering.is_same_as(self, other: Ordering<T>) -> Bool {
     and @is_tied == other.is_tied
 }
 
-spec fn have_same_values<T>(a: [NamedKey<T>], b: [NamedKey<T>]) -> Bool {
-  a.size == b.size and every at, key in a { identical(key.column.sources, b[at].column.sources) }
-}
-
-spec fn are_same_keys<T>(a: [NamedKey<T>], b: [NamedKey<T>]) -> Bool {
-  identical(chain_of(a), chain_of(b)) and names_of(a) == names_of(b)
-}
-
-spec fn names_of<T>(keys: [NamedKey<T>]) -> [Text] { keys.map(key => key.name) }
-
-// True if `after` is `before` and then one more key, which has this name.
-spec fn adds_key<T>(after: [NamedKey<T>], before: [NamedKey<T>], name: Text) -> Bool {
-  added = after.last() else return false
-  identical(after[..after.size - 1], before) and added.name == name
-}
-
 // Says where the keys put record a in relation to record b. A user's proof follows this from `new`,
 // through each `then_by`, to `sorted`, and so never has to look inside.
 spec fn verdict<T>(chain: [Criterion<T>], a: T, b: T) -> Comparison {
@@ -142,20 +118,6 @@ spec fn refines<T, K: Ordered + Copy + Owned>(
   }
 }
 
-// True if the last key has values for just the records that the earlier keys leave tied.
-spec fn last_is_lazy<T>(keys: [NamedKey<T>], records: [T?]) -> Bool {
-  last = keys.last() else return false
-  ranks = ranks_by(chain_of(keys)[..keys.size - 1], records)
-  every row: Row { last.column.sources.has(row) == ranks.is_tied(row) }
-}
-
-// True if each key has kept its values, and gained just those that it lacked for tied records.
-spec fn stay_lazy<T>(after: [NamedKey<T>], before: [NamedKey<T>], records: [T?]) -> Bool {
-  after.size == before.size and every index, key in after {
-    key.column.adds_tied(before[index].column, ranks_by(chain_of(before)[..index], records))
-  }
-}
-
 // Says what the first `count` keys make of the records at two positions, if they're called afresh.
 spec fn Ordering.compare(self, a: Int, b: Int, count: Int) -> Comparison? {
   require 0 <= a < @size(), 0 <= b < @size(), 0 <= count <= @keys.size
@@ -170,7 +132,7 @@ pub fn Ordering.new(take records: List<T>) -> Ordering<T> {
   claim result.size() == old records.size and result.next_index() == old records.size
   claim every index: Int { identical(result.record_of(index), (old records).get(index)) }
   claim every a: T {
-    every b: T { verdict(result.chain(), a, b) == :tied }
+    every b: T { verdict(chain_of(result.keys), a, b) == :tied }
   }
 
   rows = List.filled_by(records.size, row => row)
@@ -195,7 +157,7 @@ pub fn Ordering.then_by<T, K: Ordered + Copy + Owned>(
   claim @indexes == old @indexes and @size() == (old self).size() and last_is_lazy(@keys, @records)
   claim @keys.last() is some(added)
     and added.column.criterion.is_for(record => some(key(record)), rule)
-  claim refines(@chain(), (old self).chain(), record => some(key(record)), rule)
+  claim refines(chain_of(@keys), chain_of(old @keys), record => some(key(record)), rule)
 
   @then_by_optional(name, always_present(_, key), direction, missing)
 }
@@ -215,7 +177,7 @@ pub fn Ordering.then_by_optional<T, K: Ordered + Copy + Owned>(
   claim identical(@records, old @records) and adds_key(@keys, old @keys, name)
   claim @indexes == old @indexes and @size() == (old self).size() and last_is_lazy(@keys, @records)
   claim @keys.last() is some(added) and added.column.criterion.is_for(key, rule)
-  claim refines(@chain(), (old self).chain(), key, rule)
+  claim refines(chain_of(@keys), chain_of(old @keys), key, rule)
 
   @refine(name, Column.new(key, Rule { direction, missing }))
 }
@@ -278,7 +240,7 @@ fn Ordering.refine(edit self, take name: Text, take column: Column<T>) {
 
 // Computes a new key for the records that are still tied.
 fn Ordering.fill_for_ties(self, edit column: Column<T>) {
-  spec ranks = ranks_by(chain_of(@keys), @records)
+  spec ranks = @ranks()
   proved require column.sources.is_empty()
   claim identical(column.criterion, (old column).criterion)
     and column.is_filled_for(@records, ranks)
@@ -292,7 +254,7 @@ fn Ordering.fill_for_ties(self, edit column: Column<T>) {
 }
 
 fn Ordering.tied_rows(self) -> List<Row> {
-  spec ranks = ranks_by(chain_of(@keys), @records)
+  spec ranks = @ranks()
   claim every row: Row { result.has(row) == ranks.is_tied(row) }
 
   ties = @ties()
@@ -356,8 +318,8 @@ fn sort_tie<T>(
 // computed.
 pub fn Ordering.reverse(edit self, index: Int) -> ignorable Direction {
   require 0 <= index < @keys.size
-  claim reverses(@chain(), (old self).chain(), index) and @has_names_of(old self)
-  claim result == @chain()[index].rule.direction
+  claim reverses(chain_of(@keys), chain_of(old @keys), index) and @has_names_of(old self)
+  claim result == chain_of(@keys)[index].rule.direction
   claim identical(@records, old @records)
     and @indexes == old @indexes
     and @size() == (old self).size()
@@ -374,29 +336,15 @@ pub fn Ordering.reverse(edit self, index: Int) -> ignorable Direction {
   column.criterion.rule.direction
 }
 
-fn reverse_key<T>(edit keys: [NamedKey<T>], index: Int, records: ProofOnly<List<T?>>) {
-  proved require 0 <= index < keys.size, are_filled(keys, records)
-  claim reverses(chain_of(keys), chain_of(old keys), index) and names_of(keys) == names_of(old keys)
-  claim have_same_values(keys, old keys) and are_filled(keys, records)
-
-  keys[index].column.reverse()
-  prove reverses(chain_of(keys), chain_of(old keys), index)
-  prove every at, key in keys {
-    key.column.is_filled_for(records, ranks_by(chain_of(keys)[..at], records))
-  } by {
-    reversing_keeps_ties(chain_of(keys), chain_of(old keys), index, at, records)
-  }
-}
-
 // Says whether each row ties with the one before it on the first `count` keys.
 fn Ordering.tie_marks(self, count: Int) -> List<Bool> {
   proved require 0 <= count <= @keys.size
-  claim ranks_by(@chain()[..count], @records).marks_ties(@rows, result)
+  claim ranks_by(chain_of(@keys)[..count], @records).marks_ties(@rows, result)
 
   var is_tied = List.filled_by(@size(), position => position > 0)
-  proof no_keys_tie_all(@chain()[..0], @records)
+  proof no_keys_tie_all(chain_of(@keys)[..0], @records)
   for index in 0..count {
-    invariant ranks_by(@chain()[..index], @records).marks_ties(@rows, is_tied)
+    invariant ranks_by(chain_of(@keys)[..index], @records).marks_ties(@rows, is_tied)
 
     is_tied = @next_tie_marks(is_tied, index)
   }
@@ -407,16 +355,16 @@ fn Ordering.tie_marks(self, count: Int) -> List<Bool> {
 // Turns the marks for the keys before an index into the marks for that key too.
 fn Ordering.next_tie_marks(self, is_tied: [Bool], index: Int) -> List<Bool> {
   proved require 0 <= index < @keys.size
-  proved require ranks_by(@chain()[..index], @records).marks_ties(@rows, is_tied)
-  claim ranks_by(@chain()[..index + 1], @records).marks_ties(@rows, result)
+  proved require ranks_by(chain_of(@keys)[..index], @records).marks_ties(@rows, is_tied)
+  claim ranks_by(chain_of(@keys)[..index + 1], @records).marks_ties(@rows, result)
 
-  prove identical(@chain()[..@keys.size], @chain())
+  prove identical(chain_of(@keys)[..@keys.size], chain_of(@keys))
   if index == @keys.size - 1 { return @is_tied }
 
   column = @keys[index].column
-  spec fine = ranks_by(@chain()[..index + 1], @records)
-  prove identical(@chain()[..index] + [column.criterion], @chain()[..index + 1])
-  proof filled_column_breaks_ties(column, @chain()[..index], @records)
+  spec fine = ranks_by(chain_of(@keys)[..index + 1], @records)
+  prove identical(chain_of(@keys)[..index] + [column.criterion], chain_of(@keys)[..index + 1])
+  proof filled_column_breaks_ties(column, chain_of(@keys)[..index], @records)
   prove every at in 1..@size() {
     if is_tied[at] {
       column.compare_afresh(@rows[at - 1], @rows[at]) == fine.compare(@rows[at - 1], @rows[at])
@@ -647,36 +595,6 @@ proof fn positions_name_rows<T>(
   claim every at, row in sorted { rows.has(row) == gone.has(at) }
 }
 
-// Drops each key's values for the rows that have been emptied.
-fn forget_values<T>(
-  edit keys: [NamedKey<T>],
-  rows: [Row],
-  records: ProofOnly<List<T?>>,
-  old_records: ProofOnly<List<T?>>,
-) {
-  proved require are_filled(keys, old_records), are_emptied(records, old_records, rows)
-  claim are_filled(keys, records) and are_same_keys(keys, old keys)
-  claim every index, key in keys {
-    drops_rows(key.column.sources, (old keys)[index].column.sources, rows)
-  }
-
-  for edit key in keys { key.column.forget(rows) }
-  prove identical(chain_of(keys), chain_of(old keys))
-  prove every index, key in keys {
-    key.column.is_filled_for(records, ranks_by(chain_of(keys)[..index], records))
-  } by {
-    earlier = chain_of(keys)[..index]
-    forgetting_leaves_enough(
-      key.column,
-      (old keys)[index].column,
-      earlier,
-      records,
-      old_records,
-      rows,
-    )
-  }
-}
-
 // Sorts the positions, and panics if one is given twice. Both calls for many rely on this check.
 fn sorted_without_repeats(positions: [Int], _size: Size) -> List<Int> {
   proved require every position in positions { 0 <= position < _size }
@@ -718,37 +636,6 @@ fn Ordering.compact(edit self) {
     }
   } by {
     indexes_follow_rows(@indexes, old @indexes, kept, count, index)
-  }
-}
-
-// Keeps each key's values for just these rows, which are numbered again from 0.
-fn renumber_values<T>(
-  edit keys: [NamedKey<T>],
-  rows: [Row],
-  records: ProofOnly<List<T?>>,
-  old_records: ProofOnly<List<T?>>,
-) {
-  proved require are_filled(keys, old_records), records.size <= old_records.size <= Size.max_items()
-  proved require picks(records, old_records, rows), rise_below(rows, old_records.size)
-  claim are_filled(keys, records) and are_same_keys(keys, old keys)
-  claim every index, key in keys {
-    moves_rows(key.column.sources, (old keys)[index].column.sources, rows)
-  }
-
-  for edit key in keys { key.column.renumber(rows) }
-  prove identical(chain_of(keys), chain_of(old keys))
-  prove every index, key in keys {
-    key.column.is_filled_for(records, ranks_by(chain_of(keys)[..index], records))
-  } by {
-    earlier = chain_of(keys)[..index]
-    renumbering_leaves_enough(
-      key.column,
-      (old keys)[index].column,
-      earlier,
-      records,
-      old_records,
-      rows,
-    )
   }
 }
 
@@ -855,7 +742,7 @@ pub fn Ordering.sorted<T: Copy>(self) -> List<T> {
 
   claim every b in 0..result.size {
     every a in 0..b {
-      match verdict(@chain(), result[a], result[b]) {
+      match verdict(chain_of(@keys), result[a], result[b]) {
         :before => true
         :tied => @index_at(a) < @index_at(b)
         :after => false
@@ -864,7 +751,7 @@ pub fn Ordering.sorted<T: Copy>(self) -> List<T> {
   }
 
   proof positions_follow_keys(self)
-  proof rows_hold_every_record(ranks_by(chain_of(@keys), @records), @rows)
+  proof rows_hold_every_record(@ranks(), @rows)
   sorted: List<T> = List.filled_by(@size(), position => @at(position))
   prove identical(sorted.map(record => some(record)), @rows.map(row => record_in(@records, row)))
   sorted
@@ -893,7 +780,7 @@ pub fn Ordering.find(self, index: Int) -> Int? {
 
   row = try @indexes.row_of(index)
   if row >= @records.size or @records[row] is none { return none }
-  spec ranks = ranks_by(chain_of(@keys), @records)
+  spec ranks = @ranks()
   position = @rows.partition_point(other => @precedes(other, row))
   prove position == 0 or ranks.precedes(@rows[position - 1], row)
   prove position == @rows.size or not ranks.precedes(@rows[position], row)
@@ -904,7 +791,7 @@ pub fn Ordering.find(self, index: Int) -> Int? {
 // True if row a is at an earlier position than row b.
 fn Ordering.precedes(self, a: Row, b: Row) -> Bool {
   proved require record_in(@records, a) is not none, record_in(@records, b) is not none
-  claim result == ranks_by(chain_of(@keys), @records).precedes(a, b)
+  claim result == @ranks().precedes(a, b)
 
   if @first_difference(a, b) is some(difference) { difference.is_before } else { a < b }
 }
@@ -955,7 +842,7 @@ pub fn Ordering.ties(self) -> List<Tie> {
     start = end
   }
 
-  spec ranks = ranks_by(chain_of(@keys), @records)
+  spec ranks = @ranks()
 
   prove every b in 0..@size() {
     every a in 0..b {
@@ -1036,8 +923,7 @@ internal proof fn positions_follow_keys<T>(ordering: Ordering<T>) {
       }
     }
   } by {
-    prove ranks_by(chain_of(ordering.keys), ordering.records)
-      .precedes(ordering.rows[a], ordering.rows[b])
+    prove ordering.ranks().precedes(ordering.rows[a], ordering.rows[b])
   }
 }
 
@@ -1046,14 +932,15 @@ internal proof fn there_is_one_order<T>(a: Ordering<T>, b: Ordering<T>) {
   require identical(a.records, b.records), identical(chain_of(a.keys), chain_of(b.keys))
   claim a.rows == b.rows and a.is_tied == b.is_tied
 
-  ranks = ranks_by(chain_of(a.keys), a.records)
+  ranks = a.ranks()
   permutation_sorted(a.rows, b.rows, (x, y) => ranks.precedes(x, y))
 }
 
 // Edits leave no trace in the order. `fresh` was given just the records that `edited` still has,
 // and `indexes` is the input index that each of them has there.
 internal proof fn edits_leave_no_trace<T>(edited: Ordering<T>, fresh: Ordering<T>, indexes: [Int]) {
-  require identical(edited.chain(), fresh.chain()), rise_below(indexes, edited.next_index())
+  require identical(chain_of(edited.keys), chain_of(fresh.keys)),
+    rise_below(indexes, edited.next_index())
   require every index in 0..edited.next_index() {
     (edited.record_of(index) is not none) == indexes.has(index)
   }
@@ -1062,7 +949,7 @@ internal proof fn edits_leave_no_trace<T>(edited: Ordering<T>, fresh: Ordering<T
   claim edited.size() == fresh.size() and edited.is_tied == fresh.is_tied
   claim every position in 0..edited.size() { identical(edited.at(position), fresh.at(position)) }
 
-  chain = edited.chain()
+  chain = chain_of(edited.keys)
   kept = indexes.map(index => edited.indexes.find(index) else -1)
 
   // The fresh table's rows are the edited one's, numbered again in the same order.

@@ -5,6 +5,7 @@
 // this file.
 
 import ./criterion { compare_by }
+import ./keys { chain_of }
 import ./multisort { Direction, Missing, Ordering }
 import ./rows { rise_below }
 import ./rule { Rule, comparable }
@@ -39,7 +40,7 @@ pub fn sort_and_insert(
   var ordering = Ordering(first)
   ordering.then_by_optional("number", number, direction, missing)
   ordering.then_by("text", text, direction, missing)
-  spec chain = ordering.chain()
+  spec chain = chain_of(ordering.keys)
   prove chain.size == 2
   prove every a: Sample {
     every b: Sample {
@@ -169,16 +170,16 @@ pub fn editing_is_like_sorting(
   edited.then_by("text", text, direction, missing)
   var by_number = direction, by_text = direction
   spec unedited = edited
-  spec chain = edited.chain()
+  spec chain = chain_of(edited.keys)
   for change in edits {
     invariant edited.has_names_of(unedited) and edited.next_index() == given
-    invariant edited.chain().size == 2
+    invariant chain_of(edited.keys).size == 2
     invariant identical(
-      edited.chain()[0],
+      chain_of(edited.keys)[0],
       if by_number == direction { chain[0] } else { chain[0].reversed() },
     )
     invariant identical(
-      edited.chain()[1],
+      chain_of(edited.keys)[1],
       if by_text == direction { chain[1] } else { chain[1].reversed() },
     )
 
@@ -206,8 +207,8 @@ pub fn editing_is_like_sorting(
   var fresh = Ordering(remaining)
   fresh.then_by_optional("number", number, by_number, missing)
   fresh.then_by("text", text, by_text, missing)
-  prove identical(fresh.chain()[0], edited.chain()[0])
-    and identical(fresh.chain()[1], edited.chain()[1])
+  prove identical(chain_of(fresh.keys)[0], chain_of(edited.keys)[0])
+    and identical(chain_of(fresh.keys)[1], chain_of(edited.keys)[1])
   prove fresh.has_keys_of(edited)
   proof multisort.edits_leave_no_trace(edited, fresh, indexes)
   edited.sorted() == fresh.sorted() and agree_about(edited, fresh, a, b)
@@ -262,7 +263,7 @@ pub fn sort_floats(take readings: List<F64>, direction: Direction, missing: Miss
 
   var ordering = Ordering(readings)
   ordering.then_by("reading", itself, direction, missing)
-  spec chain = ordering.chain()
+  spec chain = chain_of(ordering.keys)
   prove every a: F64 {
     every b: F64 {
       compare_by(chain, a, b)
