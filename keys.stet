@@ -69,63 +69,59 @@ internal fn reverse_key<T>(edit keys: [NamedKey<T>], index: Int, records: ProofO
   }
 }
 
-// Drops each key's values for the rows that have been emptied.
-internal fn forget_values<T>(
+// What a removal has done to a list of rows. It has either emptied them, or dropped all the others
+// and numbered these again from 0.
+pub type RowChange = emptied | renumbered
+
+// Makes the same change to each key's values as has been made to the records.
+internal fn follow_rows<T>(
   edit keys: [NamedKey<T>],
+  change: RowChange,
   rows: [Row],
   records: ProofOnly<List<T?>>,
   old_records: ProofOnly<List<T?>>,
 ) {
-  proved require are_filled(keys, old_records), are_emptied(records, old_records, rows)
+  proved require are_filled(keys, old_records), change.made_records(records, old_records, rows)
   claim are_filled(keys, records) and are_same_keys(keys, old keys)
   claim every index, key in keys {
-    drops_rows(key.column.sources, (old keys)[index].column.sources, rows)
+    change.made_values(key.column, (old keys)[index].column, rows)
   }
 
-  for edit key in keys { key.column.forget(rows) }
+  for edit key in keys {
+    match change {
+      :emptied => key.column.forget(rows)
+      :renumbered => key.column.renumber(rows)
+    }
+  }
+
   prove identical(chain_of(keys), chain_of(old keys))
   prove every index, key in keys {
     key.column.is_filled_for(records, ranks_by(chain_of(keys)[..index], records))
   } by {
+    before = (old keys)[index].column
     earlier = chain_of(keys)[..index]
-    forgetting_leaves_enough(
-      key.column,
-      (old keys)[index].column,
-      earlier,
-      records,
-      old_records,
-      rows,
-    )
+    if change == :emptied {
+      forgetting_leaves_enough(key.column, before, earlier, records, old_records, rows)
+    } else {
+      renumbering_leaves_enough(key.column, before, earlier, records, old_records, rows)
+    }
   }
 }
 
-// Keeps each key's values for just these rows, which are numbered again from 0.
-internal fn renumber_values<T>(
-  edit keys: [NamedKey<T>],
-  rows: [Row],
-  records: ProofOnly<List<T?>>,
-  old_records: ProofOnly<List<T?>>,
-) {
-  proved require are_filled(keys, old_records), records.size <= old_records.size <= Size.max_items()
-  proved require picks(records, old_records, rows), rise_below(rows, old_records.size)
-  claim are_filled(keys, records) and are_same_keys(keys, old keys)
-  claim every index, key in keys {
-    moves_rows(key.column.sources, (old keys)[index].column.sources, rows)
+// True if making this change to these rows turns the records `before` into `after`.
+spec fn RowChange.made_records<T>(self, after: [T?], before: [T?], rows: [Row]) -> Bool {
+  match self {
+    :emptied => are_emptied(after, before, rows)
+    :renumbered => after.size <= before.size <= Size.max_items()
+      and picks(after, before, rows)
+      and rise_below(rows, before.size)
   }
+}
 
-  for edit key in keys { key.column.renumber(rows) }
-  prove identical(chain_of(keys), chain_of(old keys))
-  prove every index, key in keys {
-    key.column.is_filled_for(records, ranks_by(chain_of(keys)[..index], records))
-  } by {
-    earlier = chain_of(keys)[..index]
-    renumbering_leaves_enough(
-      key.column,
-      (old keys)[index].column,
-      earlier,
-      records,
-      old_records,
-      rows,
-    )
+// The same, for one key's values.
+spec fn RowChange.made_values<T>(self, after: Column<T>, before: Column<T>, rows: [Row]) -> Bool {
+  match self {
+    :emptied => drops_rows(after.sources, before.sources, rows)
+    :renumbered => moves_rows(after.sources, before.sources, rows)
   }
 }

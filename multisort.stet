@@ -11,8 +11,8 @@ import ./column { Column, drops_rows, filled_column_breaks_ties }
 import ./criterion { Criterion, compare_by }
 import ./indexes { Indexes, indexes_follow_rows }
 import ./keys {
-  NamedKey, adds_key, are_filled, are_same_keys, chain_of, forget_values, have_same_values,
-  last_is_lazy, names_of, renumber_values, reverse_key, stay_lazy,
+  NamedKey, adds_key, are_filled, are_same_keys, chain_of, follow_rows, have_same_values,
+  last_is_lazy, names_of, reverse_key, stay_lazy,
 }
 import ./merge { merge_rows, positions_from, positions_of }
 import ./placement { Place, Placement }
@@ -570,7 +570,7 @@ fn Ordering.vacate(edit self, positions: [Int]) -> List<T> {
   remove_rows<T>(edit @rows, edit @is_tied, gone, proof_only(ranks_by(chain, @records)))
   removed = take_records(edit @records, rows)
   proof emptying_keeps_order(chain, @records, old @records, rows, @rows, old @rows, @is_tied)
-  forget_values(edit @keys, rows, proof_only(@records), proof_only(old @records))
+  follow_rows(edit @keys, :emptied, rows, proof_only(@records), proof_only(old @records))
   removed
 }
 
@@ -625,7 +625,7 @@ fn Ordering.compact(edit self) {
     @is_tied,
   )
   @indexes.renumber(kept, count)
-  renumber_values(edit @keys, kept, proof_only(@records), proof_only(old @records))
+  follow_rows(edit @keys, :renumbered, kept, proof_only(@records), proof_only(old @records))
   prove every index: Int { identical(@record_of(index), (old self).record_of(index)) } by {
     indexes_follow_rows(@indexes, old @indexes, kept, count, index)
   }
