@@ -6,6 +6,8 @@
 
 pub module
 
+part ordering/terms, ordering/lemmas
+
 import ./ask { ask_key }
 import ./column { Column, drops_rows, filled_column_breaks_ties }
 import ./criterion { Criterion, compare_by }
@@ -56,74 +58,6 @@ pub type Ordering<T> {
   claim @ranks().marks_ties(@rows, @is_tied)
   // Each key has a value for the records that the earlier keys leave tied, and none that has gone.
   claim are_filled(@keys, @records)
-
-// The records' ranks by all of the keys.
-spec fn Ordering.ranks(self) -> Ranks<T> { ranks_by(chain_of(@keys), @records) }
-
-// The record that has an input index, if it's still there.
-internal spec fn Ordering.record_of(self, index: Int) -> T? {
-  record_in(@records, try @indexes.find(index))
-}
-
-// What `input_index` returns.
-internal spec fn Ordering.index_at(self, position: Int) -> Int {
-  @indexes.at(@rows.get(position) else -1)
-}
-
-// The input index that the next inserted record will get. No record has had it, or any later one.
-internal spec fn Ordering.next_index(self) -> Int { @indexes.at(@records.size) }
-
-// True if the two have the same keys, by the same names.
-internal spec fn Ordering.has_keys_of(self, other: Ordering<T>) -> Bool {
-  are_same_keys(@keys, other.keys)
-}
-
-internal spec fn Ordering.has_names_of(self, other: Ordering<T>) -> Bool {
-  names_of(@keys) == names_of(other.keys)
-}
-
-// True if the two have the same keys, key values, records, input indexes, order and ties.
-internal spec fn Ordering.is_same_as(self, other: Ordering<T>) -> Bool {
-  @has_keys_of(other)
-    and have_same_values(@keys, other.keys)
-    and identical(@records, other.records)
-    and @indexes == other.indexes
-    and @rows == other.rows
-    and @is_tied == other.is_tied
-}
-
-// Says where the keys put record a in relation to record b. A user's proof follows this from `new`,
-// through each `then_by`, to `sorted`, and so never has to look inside.
-spec fn verdict<T>(chain: [Criterion<T>], a: T, b: T) -> Comparison {
-  opaque
-
-  compare_by(chain, a, b)
-}
-
-// True if `after` orders records as `before` does, and those that it ties by this key and rule.
-spec fn refines<T, K: Ordered + Copy + Owned>(
-  after: [Criterion<T>],
-  before: [Criterion<T>],
-  key: fn(T) -> K?,
-  rule: Rule,
-) -> Bool {
-  every a: T {
-    every b: T {
-      if verdict(before, a, b) != :tied {
-        verdict(after, a, b) == verdict(before, a, b)
-      } else if ask_key(key, a) returns some(x) and ask_key(key, b) returns some(y) {
-        verdict(after, a, b) == rule.compare(x.value, y.value)
-      }
-    }
-  }
-}
-
-// Says what the first `count` keys make of the records at two positions, if they're called afresh.
-spec fn Ordering.compare(self, a: Int, b: Int, count: Int) -> Comparison? {
-  require 0 <= a < @size(), 0 <= b < @size(), 0 <= count <= @keys.size
-
-  compare_in(chain_of(@keys)[..count], @records, @rows[a], @rows[b])
-}
 
 // With no keys yet, the records are all tied, and so are in input order.
 pub fn Ordering.new(take records: List<T>) -> Ordering<T> {
@@ -408,19 +342,6 @@ pub fn Ordering.insert_all(edit self, take records: List<T>) -> ignorable List<I
   positions_from(@admit(rows, records), old_count)
 }
 
-// True if it has the records that `before` had, and these at the next input indexes.
-spec fn Ordering.adds(self, before: Ordering<T>, records: [T]) -> Bool {
-  first = before.next_index()
-  @size() == before.size() + records.size
-    and @next_index() == first + records.size
-    and every index: Int {
-      identical(
-        @record_of(index),
-        if index < first { before.record_of(index) } else { records.get(index - first) },
-      )
-    }
-}
-
 // Puts each record in one of these empty rows, and sorts the rows in among the others.
 fn Ordering.admit(edit self, rows: [Row], take records: List<T>) -> List<Place> {
   proved require rows.size == records.size, rows.size > 0, rows.all_distinct(row => row)
@@ -511,40 +432,6 @@ pub fn Ordering.remove_all(edit self, positions: [Int]) -> ignorable List<T> {
   // the work is small.
   if @records.size > 2 * @size() { @compact() }
   removed
-}
-
-// True if it has the records that `before` had, apart from those at these positions.
-spec fn Ordering.drops(self, before: Ordering<T>, positions: [Int]) -> Bool {
-  @size() == before.size() - positions.size
-    and @next_index() == before.next_index()
-    and every index: Int {
-      identical(
-        @record_of(index),
-        if before.is_at(index, positions) { none } else { before.record_of(index) },
-      )
-    }
-}
-
-// True if the record with an input index is at one of these positions.
-spec fn Ordering.is_at(self, index: Int, positions: [Int]) -> Bool {
-  any position in positions { 0 <= position < @size() and @index_at(position) == index }
-}
-
-// True if it has the key values that `before` had for the records that are still there, and no
-// others.
-spec fn Ordering.keeps_values_of(self, before: Ordering<T>) -> Bool {
-  every key in 0..@keys.size {
-    every index: Int {
-      @has_value(key, index) == (before.has_value(key, index) and @record_of(index) is not none)
-    }
-  }
-}
-
-spec fn Ordering.has_value(self, key: Int, index: Int) -> Bool {
-  0 <= key < @keys.size
-    and @indexes.find(index) is some(row)
-    and row < @records.size
-    and @keys[key].column.sources.has(row)
 }
 
 // Empties the rows at these positions, and returns their records.
@@ -707,25 +594,6 @@ proof fn refilling_renews<T>(
   prove every row in 0..after.records.size {
     before.is_at(after.indexes.at(row), positions) == rows.has(row)
   }
-}
-
-// True if it has the records and key values that `before` had, except at these positions, and has
-// gained just the values that it then lacked for tied records.
-spec fn Ordering.renews(self, before: Ordering<T>, positions: [Int]) -> Bool {
-  @size() == before.size()
-    and @next_index() == before.next_index()
-    and @keys.size == before.keys.size
-    and (every index: Int {
-      before.is_at(index, positions) or identical(@record_of(index), before.record_of(index))
-    })
-    and every index, key in @keys {
-      every row in 0..@records.size {
-        stays = before.keys[index].column.sources.has(row)
-          and not before.is_at(@indexes.at(row), positions)
-        key.column.sources.has(row)
-          == (stays or ranks_by(chain_of(@keys)[..index], @records).is_tied(row))
-      }
-    }
 }
 
 pub fn Ordering.size(self) -> Size { @rows.size }
@@ -924,60 +792,5 @@ internal proof fn positions_follow_keys<T>(ordering: Ordering<T>) {
     }
   } by {
     prove ordering.ranks().precedes(ordering.rows[a], ordering.rows[b])
-  }
-}
-
-// The records and the keys decide the order and the ties, however an ordering came by them.
-internal proof fn there_is_one_order<T>(a: Ordering<T>, b: Ordering<T>) {
-  require identical(a.records, b.records), identical(chain_of(a.keys), chain_of(b.keys))
-  claim a.rows == b.rows and a.is_tied == b.is_tied
-
-  ranks = a.ranks()
-  permutation_sorted(a.rows, b.rows, (x, y) => ranks.precedes(x, y))
-}
-
-// Edits leave no trace in the order. `fresh` was given just the records that `edited` still has,
-// and `indexes` is the input index that each of them has there.
-internal proof fn edits_leave_no_trace<T>(edited: Ordering<T>, fresh: Ordering<T>, indexes: [Int]) {
-  require identical(chain_of(edited.keys), chain_of(fresh.keys)),
-    rise_below(indexes, edited.next_index())
-  require every index in 0..edited.next_index() {
-    (edited.record_of(index) is not none) == indexes.has(index)
-  }
-
-  require identical(fresh.records, indexes.map(index => edited.record_of(index)))
-  claim edited.size() == fresh.size() and edited.is_tied == fresh.is_tied
-  claim every position in 0..edited.size() { identical(edited.at(position), fresh.at(position)) }
-
-  chain = chain_of(edited.keys)
-  kept = indexes.map(index => edited.indexes.find(index) else -1)
-
-  // The fresh table's rows are the edited one's, numbered again in the same order.
-  prove rise_below(kept, edited.records.size) and picks(fresh.records, edited.records, kept)
-  prove every row, held in edited.records {
-    if held is not none { kept.has(row) }
-  } by {
-    index = edited.indexes.at(row)
-    prove 0 <= index < edited.next_index() and edited.indexes.find(index) == row
-  }
-
-  rows = fresh.rows.map(row => kept.get(row) else -1)
-  old_numbers_keep_order(
-    chain, fresh.records, edited.records, kept, fresh.rows, rows, fresh.is_tied,
-  )
-  ranks = ranks_by(chain, edited.records)
-  same_members_sorted(edited.rows, rows, (a, b) => ranks.precedes(a, b))
-}
-
-// Only one key can be the first on which two records differ, whichever rows they're kept in.
-internal proof fn first_differences_agree<T>(one: Ordering<T>, other: Ordering<T>, a: Int, b: Int) {
-  require one.has_keys_of(other), 0 <= a < b < one.size(), one.size() == other.size()
-  require identical(one.at(a), other.at(a)), identical(one.at(b), other.at(b))
-  claim one.keys.size == other.keys.size
-  claim every count in 0..=one.keys.size { one.compare(a, b, count) == other.compare(a, b, count) }
-  claim every more in 0..=one.keys.size {
-    every fewer in 0..more {
-      if one.compare(a, b, more) == :tied { one.compare(a, b, fewer) == :tied }
-    }
   }
 }
