@@ -6,7 +6,7 @@
 
 pub module
 
-part ordering/terms, ordering/lemmas
+part ordering/terms, ordering/sorting, ordering/comparing, ordering/lemmas
 
 import ./ask { ask_key }
 import ./column { Column, drops_rows, filled_column_breaks_ties }
@@ -96,8 +96,6 @@ pub fn Ordering.then_by<T, K: Ordered + Copy + Owned>(
   @then_by_optional(name, always_present(_, key), direction, missing)
 }
 
-fn always_present<T, K>(record: T, key: fn(T) -> K) -> K? { key(record) }
-
 // The same as `then_by`, for a key that returns none if a record's value is missing. Records whose
 // values are missing tie with each other.
 pub fn Ordering.then_by_optional<T, K: Ordered + Copy + Owned>(
@@ -114,137 +112,6 @@ pub fn Ordering.then_by_optional<T, K: Ordered + Copy + Owned>(
   claim refines(chain_of(@keys), chain_of(old @keys), key, rule)
 
   @refine(name, Column.new(key, Rule { direction, missing }))
-}
-
-fn Ordering.refine(edit self, take name: Text, take column: Column<T>) {
-  proved require column.sources.is_empty()
-  claim identical(@records, old @records) and adds_key(@keys, old @keys, name)
-  claim @indexes == old @indexes and @size() == (old self).size() and last_is_lazy(@keys, @records)
-  claim @keys.last() is some(added) and identical(added.column.criterion, column.criterion)
-
-  // Wherever the earlier keys drew a line, it's still there and no row has crossed it.
-  claim every line in 0..@size() {
-    if not (old @is_tied)[line] {
-      not @is_tied[line] and is_permutation(@rows[..line], (old @rows)[..line])
-    }
-  }
-
-  spec chain = chain_of(@keys)
-  spec step = Refinement {
-    coarse: ranks_by(chain, @records),
-    fine: ranks_by(chain + [column.criterion], @records),
-  }
-
-  ties = @ties()
-  @fill_for_ties(edit column)
-  proof filled_column_breaks_ties(column, chain, @records)
-
-  for done, tie in ties {
-    invariant @rows.size == old @rows.size and @is_tied.size == @rows.size
-    invariant every at, row in @rows {
-      step.coarse.has(row) and step.coarse.at(row) == step.coarse.at((old @rows)[at])
-    }
-
-    invariant every at in 0..@rows.size { (old @is_tied)[at] or not @is_tied[at] }
-
-    invariant every later in done..ties.size {
-      every at in ties[later].start..ties[later].end { @rows[at] == (old @rows)[at] }
-    }
-
-    invariant every earlier in 0..done {
-      every at in ties[earlier].start + 1..ties[earlier].end {
-        step.fine.is_in_place(@rows, @is_tied, at)
-      }
-    }
-
-    sort_tie(edit @rows, edit @is_tied, tie, column, proof_only(step))
-  }
-
-  prove every at in 1..@rows.size {
-    (old @is_tied)[at] or step.coarse.at(@rows[at - 1]) < step.coarse.at(@rows[at])
-  }
-
-  prove every at in 1..@rows.size { step.fine.is_in_place(@rows, @is_tied, at) }
-  proof neighbors_give_order(step.fine, @rows)
-  spec criterion = column.criterion
-  @keys.push(NamedKey { name, column })
-  prove identical(chain_of(@keys), chain + [criterion])
-  prove every index in 0..@keys.size { identical(chain_of(@keys)[..index], chain[..index]) }
-}
-
-// Computes a new key for the records that are still tied.
-fn Ordering.fill_for_ties(self, edit column: Column<T>) {
-  spec ranks = @ranks()
-  proved require column.sources.is_empty()
-  claim identical(column.criterion, (old column).criterion)
-    and column.is_filled_for(@records, ranks)
-  claim every row: Row { column.sources.has(row) == ranks.is_tied(row) }
-
-  rows = @tied_rows()
-  column.fill(@records, rows)
-  prove every row: Row {
-    identical(column.sources.get(row), if rows.has(row) { record_in(@records, row) } else { none })
-  }
-}
-
-fn Ordering.tied_rows(self) -> List<Row> {
-  spec ranks = @ranks()
-  claim every row: Row { result.has(row) == ranks.is_tied(row) }
-
-  ties = @ties()
-  var rows = List<Row>()
-  for done, tie in ties {
-    invariant every row in rows { ranks.is_tied(row) }
-    invariant every earlier in ties[..done] {
-      every at in earlier.start..earlier.end { rows.has(@rows[at]) }
-    }
-
-    rows.extend(@rows[tie.start..tie.end])
-  }
-
-  prove every at, row in @rows {
-    if ranks.is_tied(row) { rows.has(row) }
-  } by {
-    ties_are_neighbors(ranks, @rows, @is_tied, at)
-  }
-
-  rows
-}
-
-// Sorts one tie by the next key, and marks the rows in it that still tie.
-fn sort_tie<T>(
-  edit rows: [Row],
-  edit is_tied: [Bool],
-  tie: Tie,
-  column: Column<T>,
-  step: ProofOnly<Refinement<T>>,
-) {
-  proved require is_tied.size == rows.size and column.breaks_ties(step)
-  proved require step.coarse.has_rows(rows), step.coarse.orders_part(rows, tie.start, tie.end)
-  proved require every at in tie.start + 1..tie.end {
-    step.coarse.at(rows[at - 1]) == step.coarse.at(rows[at])
-  }
-
-  claim is_permutation(rows, old rows)
-  claim every line in 0..rows.size {
-    tie.start < line < tie.end or is_permutation(rows[..line], (old rows)[..line])
-  }
-
-  claim step.coarse.has_rows(rows)
-  claim every at, row in rows { step.coarse.at(row) == step.coarse.at((old rows)[at]) }
-  claim every at, row in rows { tie.start <= at < tie.end or row == (old rows)[at] }
-  claim every at in 0..rows.size {
-    if tie.start < at < tie.end {
-      step.fine.is_in_place(rows, is_tied, at)
-    } else {
-      is_tied[at] == (old is_tied)[at]
-    }
-  }
-
-  column.sort_part(edit rows, tie.start, tie.end, step)
-  for at in tie.start + 1..tie.end {
-    is_tied[at] = column.compare(rows[at - 1], rows[at]) == :tied
-  }
 }
 
 // Gives the key with this index the other direction, moves the rows to match, and returns the new
@@ -268,46 +135,6 @@ pub fn Ordering.reverse(edit self, index: Int) -> ignorable Direction {
   column = @keys[index].column
   reverse_groups(edit @rows, edit @is_tied, in_group, in_run, column, proof_only(step))
   column.criterion.rule.direction
-}
-
-// Says whether each row ties with the one before it on the first `count` keys.
-fn Ordering.tie_marks(self, count: Int) -> List<Bool> {
-  proved require 0 <= count <= @keys.size
-  claim ranks_by(chain_of(@keys)[..count], @records).marks_ties(@rows, result)
-
-  var is_tied = List.filled_by(@size(), position => position > 0)
-  proof no_keys_tie_all(chain_of(@keys)[..0], @records)
-  for index in 0..count {
-    invariant ranks_by(chain_of(@keys)[..index], @records).marks_ties(@rows, is_tied)
-
-    is_tied = @next_tie_marks(is_tied, index)
-  }
-
-  is_tied
-}
-
-// Turns the marks for the keys before an index into the marks for that key too.
-fn Ordering.next_tie_marks(self, is_tied: [Bool], index: Int) -> List<Bool> {
-  proved require 0 <= index < @keys.size
-  proved require ranks_by(chain_of(@keys)[..index], @records).marks_ties(@rows, is_tied)
-  claim ranks_by(chain_of(@keys)[..index + 1], @records).marks_ties(@rows, result)
-
-  prove identical(chain_of(@keys)[..@keys.size], chain_of(@keys))
-  if index == @keys.size - 1 { return @is_tied }
-
-  column = @keys[index].column
-  spec fine = ranks_by(chain_of(@keys)[..index + 1], @records)
-  prove identical(chain_of(@keys)[..index] + [column.criterion], chain_of(@keys)[..index + 1])
-  proof filled_column_breaks_ties(column, chain_of(@keys)[..index], @records)
-  prove every at in 1..@size() {
-    if is_tied[at] {
-      column.compare_afresh(@rows[at - 1], @rows[at]) == fine.compare(@rows[at - 1], @rows[at])
-    } else {
-      fine.at(@rows[at - 1]) != fine.at(@rows[at])
-    }
-  }
-
-  column.narrow_ties(@rows, is_tied)
 }
 
 // Adds a record where the keys put it, after any that it ties with, and returns its position. The
@@ -656,14 +483,6 @@ pub fn Ordering.find(self, index: Int) -> Int? {
   position
 }
 
-// True if row a is at an earlier position than row b.
-fn Ordering.precedes(self, a: Row, b: Row) -> Bool {
-  proved require record_in(@records, a) is not none, record_in(@records, b) is not none
-  claim result == @ranks().precedes(a, b)
-
-  if @first_difference(a, b) is some(difference) { difference.is_before } else { a < b }
-}
-
 // Returns each group of two or more records that no key has separated, from first to last.
 pub fn Ordering.ties(self) -> List<Tie> {
   claim every tie in result { 0 <= tie.start and tie.start + 2 <= tie.end <= @size() }
@@ -746,51 +565,4 @@ pub fn Ordering.deciding_key(self, a: Int, b: Int) -> DecidingKey? {
 
   index = (try @first_difference(@rows[a], @rows[b])).key
   DecidingKey { index, name: @keys[index].name }
-}
-
-// The index of a key that separates two rows, and whether it puts the first before the second.
-type Difference { key: Int, is_before: Bool }
-
-fn Ordering.first_difference(self, a: Row, b: Row) -> Difference? {
-  spec chain = chain_of(@keys)
-  proved require record_in(@records, a) is not none, record_in(@records, b) is not none
-  claim (result is none) == (compare_in(chain, @records, a, b) == :tied)
-  claim if result is some(found) {
-    0 <= found.key < @keys.size
-      and compare_in(chain[..found.key], @records, a, b) == :tied
-      and compare_in(chain[..found.key + 1], @records, a, b) != :tied
-      and found.is_before == (compare_in(chain, @records, a, b) == :before)
-  }
-
-  if a == b { return none }
-
-  // While two rows are tied with each other, the next key is sure to have been computed for both.
-  for index, key in @keys {
-    invariant compare_in(chain[..index], @records, a, b) == :tied
-
-    proof filled_column_breaks_ties(key.column, chain[..index], @records)
-    prove key.column.compare_afresh(a, b) == compare_in(chain[..index + 1], @records, a, b)
-    proof first_keys_decide(chain, index + 1, @records, a, b)
-    comparison = key.column.compare(a, b)
-    if comparison != :tied {
-      return Difference { key: index, is_before: comparison == :before }
-    }
-  }
-
-  none
-}
-
-// Ordering's claim about ranks, put in terms of the keys.
-internal proof fn positions_follow_keys<T>(ordering: Ordering<T>) {
-  claim every b in 0..ordering.size() {
-    every a in 0..b {
-      match compare_by(chain_of(ordering.keys), ordering.at(a), ordering.at(b)) {
-        :before => true
-        :tied => ordering.index_at(a) < ordering.index_at(b)
-        :after => false
-      }
-    }
-  } by {
-    prove ordering.ranks().precedes(ordering.rows[a], ordering.rows[b])
-  }
 }
