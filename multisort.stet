@@ -3,6 +3,9 @@
 //
 // A position is a place in the sorted list, and an input index is a place in the order that the
 // records were given. Both count from 0.
+//
+// This file has the public calls and their claims: first those that sort a table, then those that
+// read it, and then those that change it. Their helpers are in the parts in ordering/.
 
 pub module
 
@@ -114,135 +117,6 @@ pub fn Ordering.then_by_optional<T, K: Ordered + Copy + Owned>(
   @refine(name, Column.new(key, Rule { direction, missing }))
 }
 
-// Gives the key with this index the other direction, moves the rows to match, and returns the new
-// direction. Rows that tie keep their order, and missing values stay at their end. No key is
-// computed.
-pub fn Ordering.reverse(edit self, index: Int) -> ignorable Direction {
-  require 0 <= index < @keys.size
-  claim reverses(chain_of(@keys), chain_of(old @keys), index) and @has_names_of(old self)
-  claim result == chain_of(@keys)[index].rule.direction
-  claim identical(@records, old @records)
-    and @indexes == old @indexes
-    and @size() == (old self).size()
-  claim have_same_values(@keys, old @keys)
-
-  in_group = @tie_marks(index)
-  in_run = @next_tie_marks(in_group, index)
-  reverse_key(edit @keys, index, proof_only(@records))
-  proof reversal_is_sound(chain_of(@keys), chain_of(old @keys), index, @records)
-  spec step = reversal_of(chain_of(@keys), chain_of(old @keys), index, @records)
-  prove identical(chain_of(@keys)[..index], chain_of(old @keys)[..index])
-  column = @keys[index].column
-  reverse_groups(edit @rows, edit @is_tied, in_group, in_run, column, proof_only(step))
-  column.criterion.rule.direction
-}
-
-// Adds a record where the keys put it, after any that it ties with, and returns its position. The
-// records after it move down, so use `insert_all` to add many.
-pub fn Ordering.insert(edit self, take record: T) -> ignorable Int {
-  claim identical(@records, old @records + [some(record)])
-  claim @has_keys_of(old self)
-  claim stay_lazy(@keys, old @keys, @records)
-  claim @adds(old self, [record])
-  claim 0 <= result < @size() and @index_at(result) == (old self).next_index()
-
-  @insert_all([record])[0]
-}
-
-// Adds records as if they had been at the end of the input, and returns the position of each. No
-// key is computed again, and an old record's is only computed if a new one is the first to tie with
-// it.
-pub fn Ordering.insert_all(edit self, take records: List<T>) -> ignorable List<Int> {
-  claim identical(@records, old @records + (old records).map(record => some(record)))
-  claim @has_keys_of(old self)
-  claim stay_lazy(@keys, old @keys, @records)
-  claim @adds(old self, old records) and result.size == old records.size
-  claim every index, position in result {
-    0 <= position < @size() and @index_at(position) == (old self).next_index() + index
-  }
-
-  if records.is_empty() { return [] }
-  old_count = @records.size
-  rows = List.filled_by(records.size, at => old_count + at)
-  @records.reserve(records.size)
-  for _ in rows { @records.push(none) }
-  positions_from(@admit(rows, records), old_count)
-}
-
-// Takes out the record at a position, and returns it. The records after it move up, so use
-// `remove_all` to take out many.
-pub fn Ordering.remove(edit self, position: Int) -> ignorable T {
-  require 0 <= position < @size()
-  claim identical(result, (old self).at(position))
-  claim @has_keys_of(old self) and @drops(old self, [position]) and @keeps_values_of(old self)
-
-  var removed = @remove_all([position])
-  removed.remove(0)
-}
-
-// Takes out the records at some positions, which may be in any order, and returns them in that
-// order. It panics if a position is out of range or given twice. No key is computed.
-pub fn Ordering.remove_all(edit self, positions: [Int]) -> ignorable List<T> {
-  claim every position in positions { 0 <= position < (old self).size() }
-  claim result.size == positions.size
-  claim every at, record in result { identical(record, (old self).at(positions[at])) }
-  claim @has_keys_of(old self) and @drops(old self, positions) and @keeps_values_of(old self)
-
-  removed = @vacate(positions)
-
-  // By now there have been more removals than there are rows to renumber, so each one's share of
-  // the work is small.
-  if @records.size > 2 * @size() { @compact() }
-  removed
-}
-
-// Puts a record in place of the one at a position, and returns the position where the keys now put
-// it. It takes over the old one's input index, and stands by that among any that it ties with.
-pub fn Ordering.replace(edit self, position: Int, take record: T) -> ignorable Int {
-  require 0 <= position < @size()
-  claim 0 <= result < @size() and @index_at(result) == (old self).index_at(position)
-  claim identical(@at(result), record)
-  claim @has_keys_of(old self) and @renews(old self, [position])
-
-  @replace_all([(position, record)])[0]
-}
-
-// Replaces the record at each position, all in one change, and returns the new positions in the
-// order asked. It panics if a position is out of range or given twice. Keys are computed as for an
-// insert.
-pub fn Ordering.replace_all(edit self, take changes: List<(Int, T)>) -> ignorable List<Int> {
-  claim every change in old changes { 0 <= change.0 < (old self).size() }
-  claim @has_keys_of(old self)
-  claim @renews(old self, (old changes).map(change => change.0)) and result.size == old changes.size
-  claim every at, position in result {
-    0 <= position < @size()
-      and @index_at(position) == (old self).index_at((old changes)[at].0)
-      and identical(@at(position), (old changes)[at].1)
-  }
-
-  if changes.is_empty() { return [] }
-  positions = changes.map(change => change.0)
-  rows = @rows_at(positions)
-  var records = List<T>()
-  for (_, record) in take changes { records.push(record) }
-  spec arrivals = records
-  prove identical(arrivals, (old changes).map(change => change.1))
-
-  // All the old records go first, so that none of them can cause a key to be computed.
-  _ = @vacate(positions)
-  spec vacated = self
-  moved_to = positions_of(@admit(rows, records), rows)
-  prove every at, position in moved_to { @rows.get(position) == rows[at] }
-  prove every at, row in rows {
-    identical(record_in(@records, row), some((old changes)[at].1))
-  }
-
-  proof refilling_renews(self, vacated, old self, positions, rows, arrivals)
-  moved_to
-}
-
-pub fn Ordering.size(self) -> Size { @rows.size }
-
 // Returns a copy of the records, in sorted order.
 pub fn Ordering.sorted<T: Copy>(self) -> List<T> {
   claim is_permutation(
@@ -269,6 +143,9 @@ pub fn Ordering.sorted<T: Copy>(self) -> List<T> {
   prove identical(sorted.map(record => some(record)), @rows.map(row => record_in(@records, row)))
   sorted
 }
+
+// Returns how many records it has now.
+pub fn Ordering.size(self) -> Size { @rows.size }
 
 // Returns the record at a position, without copying it.
 pub fn Ordering.at(self, position: Int) -> read T {
@@ -383,4 +260,131 @@ pub fn Ordering.deciding_key(self, a: Int, b: Int) -> DecidingKey? {
 
   index = (try @first_difference(@rows[a], @rows[b])).key
   DecidingKey { index, name: @keys[index].name }
+}
+
+// Adds a record where the keys put it, after any that it ties with, and returns its position. The
+// records after it move down, so use `insert_all` to add many.
+pub fn Ordering.insert(edit self, take record: T) -> ignorable Int {
+  claim identical(@records, old @records + [some(record)])
+  claim @has_keys_of(old self)
+  claim stay_lazy(@keys, old @keys, @records)
+  claim @adds(old self, [record])
+  claim 0 <= result < @size() and @index_at(result) == (old self).next_index()
+
+  @insert_all([record])[0]
+}
+
+// Adds records as if they had been at the end of the input, and returns the position of each. No
+// key is computed again, and an old record's is only computed if a new one is the first to tie with
+// it.
+pub fn Ordering.insert_all(edit self, take records: List<T>) -> ignorable List<Int> {
+  claim identical(@records, old @records + (old records).map(record => some(record)))
+  claim @has_keys_of(old self)
+  claim stay_lazy(@keys, old @keys, @records)
+  claim @adds(old self, old records) and result.size == old records.size
+  claim every index, position in result {
+    0 <= position < @size() and @index_at(position) == (old self).next_index() + index
+  }
+
+  if records.is_empty() { return [] }
+  old_count = @records.size
+  rows = List.filled_by(records.size, at => old_count + at)
+  @records.reserve(records.size)
+  for _ in rows { @records.push(none) }
+  positions_from(@admit(rows, records), old_count)
+}
+
+// Takes out the record at a position, and returns it. The records after it move up, so use
+// `remove_all` to take out many.
+pub fn Ordering.remove(edit self, position: Int) -> ignorable T {
+  require 0 <= position < @size()
+  claim identical(result, (old self).at(position))
+  claim @has_keys_of(old self) and @drops(old self, [position]) and @keeps_values_of(old self)
+
+  var removed = @remove_all([position])
+  removed.remove(0)
+}
+
+// Takes out the records at some positions, which may be in any order, and returns them in that
+// order. It panics if a position is out of range or given twice. No key is computed.
+pub fn Ordering.remove_all(edit self, positions: [Int]) -> ignorable List<T> {
+  claim every position in positions { 0 <= position < (old self).size() }
+  claim result.size == positions.size
+  claim every at, record in result { identical(record, (old self).at(positions[at])) }
+  claim @has_keys_of(old self) and @drops(old self, positions) and @keeps_values_of(old self)
+
+  removed = @vacate(positions)
+
+  // By now there have been more removals than there are rows to renumber, so each one's share of
+  // the work is small.
+  if @records.size > 2 * @size() { @compact() }
+  removed
+}
+
+// Puts a record in place of the one at a position, and returns the position where the keys now put
+// it. It takes over the old one's input index, and stands by that among any that it ties with.
+pub fn Ordering.replace(edit self, position: Int, take record: T) -> ignorable Int {
+  require 0 <= position < @size()
+  claim 0 <= result < @size() and @index_at(result) == (old self).index_at(position)
+  claim identical(@at(result), record)
+  claim @has_keys_of(old self) and @renews(old self, [position])
+
+  @replace_all([(position, record)])[0]
+}
+
+// Replaces the record at each position, all in one change, and returns the new positions in the
+// order asked. It panics if a position is out of range or given twice. Keys are computed as for an
+// insert.
+pub fn Ordering.replace_all(edit self, take changes: List<(Int, T)>) -> ignorable List<Int> {
+  claim every change in old changes { 0 <= change.0 < (old self).size() }
+  claim @has_keys_of(old self)
+  claim @renews(old self, (old changes).map(change => change.0)) and result.size == old changes.size
+  claim every at, position in result {
+    0 <= position < @size()
+      and @index_at(position) == (old self).index_at((old changes)[at].0)
+      and identical(@at(position), (old changes)[at].1)
+  }
+
+  if changes.is_empty() { return [] }
+  positions = changes.map(change => change.0)
+  rows = @rows_at(positions)
+  var records = List<T>()
+  for (_, record) in take changes { records.push(record) }
+  spec arrivals = records
+  prove identical(arrivals, (old changes).map(change => change.1))
+
+  // All the old records go first, so that none of them can cause a key to be computed.
+  _ = @vacate(positions)
+  spec vacated = self
+  moved_to = positions_of(@admit(rows, records), rows)
+  prove every at, position in moved_to { @rows.get(position) == rows[at] }
+  prove every at, row in rows {
+    identical(record_in(@records, row), some((old changes)[at].1))
+  }
+
+  proof refilling_renews(self, vacated, old self, positions, rows, arrivals)
+  moved_to
+}
+
+// Gives the key with this index the other direction, moves the rows to match, and returns the new
+// direction. Rows that tie keep their order, and missing values stay at their end. No key is
+// computed.
+pub fn Ordering.reverse(edit self, index: Int) -> ignorable Direction {
+  require 0 <= index < @keys.size
+  claim reverses(chain_of(@keys), chain_of(old @keys), index) and @has_names_of(old self)
+  claim result == chain_of(@keys)[index].rule.direction
+  claim identical(@records, old @records)
+    and @indexes == old @indexes
+    and @size() == (old self).size()
+  claim have_same_values(@keys, old @keys)
+
+  in_group = @tie_marks(index)
+  in_run = @next_tie_marks(in_group, index)
+  reverse_key(edit @keys, index, proof_only(@records))
+  proof reversal_is_sound(chain_of(@keys), chain_of(old @keys), index, @records)
+  spec step = reversal_of(chain_of(@keys), chain_of(old @keys), index, @records)
+  prove identical(chain_of(@keys)[..index], chain_of(old @keys)[..index])
+  column = @keys[index].column
+  reverse_groups(edit @rows, edit @is_tied, in_group, in_run, column, proof_only(step))
+  column.criterion.rule.direction
 }
