@@ -1,4 +1,23 @@
 // Remembers what one key function returned for each row, so that it's never asked twice.
+//
+// A column has to copy its cache in order to change it (see column.stet), so a cache is a tree
+// whose parts are shared. A change copies just the path from the top to its own slot.
+//
+//   cache        A list of books, which stays short.
+//   book         Up to 64 pages.
+//   page         The slots of 256 rows. Row r has slot r % 256 of page r / 256.
+//   slot         One row's value, which may be missing, or nothing if it hasn't been computed.
+//
+// A page is in one of two forms (see page.stet):
+//
+//   packed       Its slots are side by side. That's small and quick to read, but copying the page
+//                copies every value.
+//   boxed        It has 16 shared lines of 16 slots, and each value is in a shared box of its own.
+//                That takes more memory, but copying the page copies no value.
+//
+// Pages start packed. A change to a few rows boxes their pages, since more such changes are likely.
+// To keep a large table small, only `max_boxed_pages` can be boxed at once, and `Cache.box` says
+// which. Each list grows only when a row needs it to, so a small table has a small cache.
 
 import ./ask { ask_key }
 import ./page { Page, Slot, page_size }
@@ -8,17 +27,19 @@ import ./rule { comparable }
 // A million rows then have about as many books as a book has pages, which makes the least to copy.
 const pages_in_book = 64
 
-// A box takes more memory than a packed value, so a large table keeps most of its pages packed.
+// README.md promises that this many of the newest rows can always be boxed.
+const promised_boxed_rows = 32_000
+
+// The newest pages can always be boxed. The last of them may hold just one row, so it doesn't count
+// toward the promise.
 const max_boxed_pages = 128
+claim (max_boxed_pages - 1) * page_size >= promised_boxed_rows
 
 // A change to this many rows is small. Inserting one row fills at most two.
 const few_rows = 8
 
 type Book<K: Owned> = Frozen<List<Frozen<Page<K>>>>
 
-// A column has to copy its cache in order to change it (see column.stet). So the slots are in
-// shared pages, and the pages in shared books. Only those that change are really copied, along with
-// the list of books, which stays short. Each grows only when a row needs it to.
 pub type Cache<K: Owned> { books: List<Book<K>> = [] }
 
 pub fn Cache.new() -> Cache<K> { Cache {} }
@@ -138,10 +159,8 @@ fn Cache.set<K: Copy + Owned>(edit self, row: Row, take slot: Slot<K>) {
     }
   }
 
-  // Only the first page grows bit by bit. Any other is small beside the rows before it.
-  size = if row < page_size { row + 1 } else { page_size }
   @edit_page(row / page_size, shared => shared.edit_value(page => {
-    page.set(row % page_size, replace(edit slot, :unknown), size)
+    page.set(row % page_size, replace(edit slot, :unknown), is_first: row < page_size)
   }))
 }
 
@@ -156,24 +175,40 @@ fn Cache.prepare_to_change<K: Copy + Owned>(edit self, rows: [Row]) {
   }
 }
 
-// Pages that are `max_boxed_pages` apart take turns to be boxed. Only the newest of them can take
-// the turn from another, or edits all over a large table would keep boxing and packing its pages.
+// Boxes a page, if it may be boxed.
+//
+// Pages whose numbers are a multiple of `max_boxed_pages` apart are rivals, as 3, 131 and 259 are.
+// Just one of them can be boxed at a time. The first to ask gets to be, and after that only the
+// newest can take its place. If any could, edits all over a large table would keep boxing and
+// packing its pages.
 fn Cache.box<K: Copy + Owned>(edit self, number: Size) {
   claim @has_slots_of(old self)
 
-  var holder: Size? = none, newest = number
-  for other in number % max_boxed_pages..@books.size * pages_in_book by max_boxed_pages {
-    if not @has_page(other) { continue }
-    if @page(other) is :boxed(_) { holder = other }
-    newest = other
-  }
-
-  if holder is some(other) {
-    if other == number or newest != number { return }
-    @edit_page(other, page => page = Frozen.of(page.as_packed()))
+  if @page(number) is :boxed(_) { return }
+  if @boxed_rival(number) is some(rival) {
+    if @has_newer_rival(number) { return }
+    @edit_page(rival, page => page = Frozen.of(page.as_packed()))
   }
 
   @edit_page(number, page => page = Frozen.of(page.as_boxed()))
+}
+
+// Returns the rival of a packed page that's boxed, if one is.
+fn Cache.boxed_rival(self, number: Size) -> Size? {
+  for other in number % max_boxed_pages..@books.size * pages_in_book by max_boxed_pages {
+    if @has_page(other) and @page(other) is :boxed(_) { return other }
+  }
+
+  none
+}
+
+// A book may be short of pages, so the next rival can be absent while a later one is there.
+fn Cache.has_newer_rival(self, number: Size) -> Bool {
+  for other in number + max_boxed_pages..@books.size * pages_in_book by max_boxed_pages {
+    if @has_page(other) { return true }
+  }
+
+  false
 }
 
 spec fn Cache.has_slots_of(self, other: Cache<K>) -> Bool {
@@ -182,6 +217,7 @@ spec fn Cache.has_slots_of(self, other: Cache<K>) -> Bool {
   }
 }
 
+// Changes a page, after adding any books and empty pages that are needed to reach it.
 fn Cache.edit_page<K: Copy + Owned>(
   edit self,
   number: Size,

@@ -80,7 +80,7 @@ test "renumbering moves the values of these rows, and drops the rest" (
   for row in spread(filled) { expect row < kept.size or not moved.has(row) }
 }
 
-test "single changes keep every value, and no two pages that take turns are both boxed" (
+test "single changes keep every value, and no two rival pages are both boxed" (
   changes: List<(u8, Bool)>,
 ) {
   var cache = Cache<Text>.new(), held = Set.of(every_row())
@@ -101,4 +101,18 @@ test "single changes keep every value, and no two pages that take turns are both
     .filled_by(4 * pages_in_book, number => number)
     .filter(number => cache.has_page(number) and cache.page(number) is :boxed(_))
   expect Set.of(boxed.map(number => number % max_boxed_pages)).size == boxed.size
+}
+
+test "the first of some rival pages to change is boxed, and only the newest takes its place" {
+  rivals = [0, max_boxed_pages, 2 * max_boxed_pages]
+  var cache = Cache<Text>.new()
+  cache.fill(rivals.flat_map(number => List.filled_by(9, at => number * page_size + at)), label)
+
+  var boxed = List<List<Int>>()
+  for number in [rivals[1], rivals[0], rivals[2], rivals[1]] {
+    cache.forget([number * page_size])
+    boxed.push(rivals.filter(rival => cache.page(rival) is :boxed(_)))
+  }
+
+  expect boxed == [[rivals[1]], [rivals[1]], [rivals[2]], [rivals[2]]]
 }

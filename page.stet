@@ -1,4 +1,4 @@
-// Holds one key's values for a run of rows.
+// Holds one key's values for a run of rows. cache.stet says how pages, and their two forms, fit in.
 
 const line_size = 16
 pub const page_size = line_size * line_size
@@ -8,9 +8,8 @@ pub type Offset = Int where 0 <= it < page_size
 
 pub type Slot<K: Owned> = unknown | known(K?)
 
-// A packed page has its values side by side, which is small and quick to read, but copying it
-// copies them all. They're in a List, since an array would be built on the stack, however large
-// they are. A boxed page shares each value separately, so copying it copies none.
+// A packed page's slots are in a List, since an array would be built on the stack, however large
+// its values are. The list may stop short, and the slots past its end are then unknown.
 pub type Page<K: Owned> = packed(List<Slot<K>>) | boxed(Box<Boxes<K>>)
 
 // The boxes are in shared lines, so that a change copies few of the pointers too.
@@ -51,15 +50,20 @@ pub fn Page.value(self, at: Offset) -> read K? {
   panic("a row's key is computed before the row is compared")
 }
 
-// Changes one slot. A packed page that doesn't reach that far grows to `size` slots.
-pub fn Page.set<K: Copy + Owned>(edit self, at: Offset, take slot: Slot<K>, size: Size) {
+// Changes one slot. `is_first` says whether this is the first page of its cache.
+pub fn Page.set<K: Copy + Owned>(edit self, at: Offset, take slot: Slot<K>, is_first: Bool) {
   claim every other: Int {
     identical(@slot(other), if other == at { old slot } else { (old self).slot(other) })
   }
 
   match edit self {
     :packed(slots) => {
-      if at >= slots.size { slots.grow_to(size, :unknown) }
+      // The first page grows bit by bit, which keeps a small table small. Any other is small beside
+      // the rows before it, so it takes its full size at once.
+      if at >= slots.size {
+        slots.grow_to(if is_first { at + 1 } else { page_size }, :unknown)
+      }
+
       slots[at] = slot
     }
     :boxed(boxes) => boxes.set(at, slot)

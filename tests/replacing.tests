@@ -68,7 +68,7 @@ test "replacing a row of a copy, and giving the copy a key, leaves the original 
   expect original.ties() == [Tie { start: 0, end: 2 }, Tie { start: 2, end: 4 }]
 }
 
-// Rows 0, 32,768 and 65,536 are in pages that take turns to be boxed (see cache.stet).
+// Rows 0, 32,768 and 65,536 are in pages that are rivals to be boxed (see cache.stet).
 test "replacing rows that are far apart in a large table leaves its copy as it was" {
   set_time_limit(120s)
   var original = Ordering(numbers(70_000))
