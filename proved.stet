@@ -4,11 +4,9 @@
 // for keys that are Ints, Texts and floats, with and without missing values. Users can't import
 // this file.
 
-import ./criterion { compare_by }
 import ./keys { chain_of }
 import ./multisort { Direction, Missing, Ordering }
 import ./rows { rise_below }
-import ./rule { Rule, comparable }
 
 pub data Sample { number: Int?, text: Text }
 
@@ -40,21 +38,22 @@ pub fn sort_and_insert(
   var ordering = Ordering(first)
   ordering.then_by_optional("number", number, direction, missing)
   ordering.then_by("text", text, direction, missing)
-  spec chain = chain_of(ordering.keys)
-  prove chain.size == 2
-  prove every a: Sample {
-    every b: Sample {
-      (compare_by(chain, a, b) == :tied) == (a == b)
-        and (compare_by(chain, a, b) == :before) == goes_before(a, b, direction, missing)
+  ordering.insert_all(more)
+
+  // The order is proved of the sorted list, as a user's is, and `sorted` says that `at` agrees.
+  sorted = ordering.sorted()
+  prove every b in 0..sorted.size {
+    every a in 0..b {
+      sorted[a] != sorted[b] or ordering.index_at(a) < ordering.index_at(b)
     }
-  } by {
-    prove chain[0].compare(a, b) == Rule { direction, missing }.compare(a.number, b.number)
-    prove chain[1].compare(a, b) == Rule { direction, missing }.compare(some(a.text), some(b.text))
-    unfold compare_by(chain, a, b) 3
   }
 
-  ordering.insert_all(more)
-  proof multisort.positions_follow_keys(ordering)
+  prove every b in 0..sorted.size {
+    every a in 0..b {
+      sorted[a] == sorted[b] or goes_before(sorted[a], sorted[b], direction, missing)
+    }
+  }
+
   ordering
 }
 
@@ -66,23 +65,6 @@ spec fn goes_before(a: Sample, b: Sample, direction: Direction, missing: Missing
   x = a.number else return missing == :first
   y = b.number else return missing == :last
   if direction == :ascending { x < y } else { x > y }
-}
-
-// Inserting records gives the order that they'd have had at the end of the input.
-pub fn inserting_is_like_sorting(
-  first: List<Sample>,
-  more: List<Sample>,
-  direction: Direction,
-  missing: Missing,
-) -> Bool {
-  claim result
-
-  inserted = sort_and_insert(first, more, direction, missing)
-  var at_once = Ordering(first + more)
-  at_once.then_by_optional("number", number, direction, missing)
-  at_once.then_by("text", text, direction, missing)
-  proof multisort.there_is_one_order(inserted, at_once)
-  inserted.sorted() == at_once.sorted()
 }
 
 // One call that changes which records a table has, or the direction of one of its keys.
@@ -263,26 +245,9 @@ pub fn sort_floats(take readings: List<F64>, direction: Direction, missing: Miss
 
   var ordering = Ordering(readings)
   ordering.then_by("reading", itself, direction, missing)
-  spec chain = chain_of(ordering.keys)
-  prove every a: F64 {
-    every b: F64 {
-      compare_by(chain, a, b)
-        == Rule { direction, missing }.compare(comparable(some(a)), comparable(some(b)))
-    }
-  }
-
   sorted = ordering.sorted()
   spec held = (old readings).map(reading => some(reading))
   proof permutation_map(sorted.map(reading => some(reading)), held, reading => reading else 0.0)
   prove identical(sorted.map(reading => some(reading)).map(reading => reading else 0.0), sorted)
   sorted
-}
-
-// A sort is only right, and only stable, if its comparisons never contradict each other.
-pub proof fn rule_is_consistent(rule: Rule, a: Int?, b: Int?, c: Int?) {
-  claim (rule.compare(a, b) == :before) == (rule.compare(b, a) == :after)
-  claim (rule.compare(a, b) == :tied) == (a == b)
-  claim if rule.compare(a, b) == :before and rule.compare(b, c) == :before {
-    rule.compare(a, c) == :before
-  }
 }

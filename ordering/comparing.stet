@@ -83,7 +83,7 @@ fn Ordering.next_tie_marks(self, is_tied: [Bool], index: Int) -> List<Bool> {
 }
 
 // Ordering's claim about ranks, put in terms of the keys.
-internal proof fn positions_follow_keys<T>(ordering: Ordering<T>) {
+proof fn positions_follow_keys<T>(ordering: Ordering<T>) {
   claim every b in 0..ordering.size() {
     every a in 0..b {
       match compare_by(chain_of(ordering.keys), ordering.at(a), ordering.at(b)) {
