@@ -4,9 +4,11 @@
 // for keys that are Ints, Texts and floats, with and without missing values. Users can't import
 // this file.
 
+import ./criterion { Criterion }
 import ./keys { chain_of }
-import ./multisort { Direction, Missing, Ordering }
+import ./multisort { Direction, Missing, Ordering, always_present }
 import ./rows { rise_below }
+import ./rule { Rule }
 
 pub data Sample { number: Int?, text: Text }
 
@@ -147,23 +149,12 @@ pub fn editing_is_like_sorting(
 ) -> Bool {
   claim result
 
-  var edited = Ordering(first), given = first.size
-  edited.then_by_optional("number", number, direction, missing)
-  edited.then_by("text", text, direction, missing)
   var by_number = direction, by_text = direction
+  var edited = table_of(first, by_number, by_text, missing), given = first.size
   spec unedited = edited
-  spec chain = chain_of(edited.keys)
   for change in edits {
     invariant edited.has_names_of(unedited) and edited.next_index() == given
-    invariant chain_of(edited.keys).size == 2
-    invariant identical(
-      chain_of(edited.keys)[0],
-      if by_number == direction { chain[0] } else { chain[0].reversed() },
-    )
-    invariant identical(
-      chain_of(edited.keys)[1],
-      if by_text == direction { chain[1] } else { chain[1].reversed() },
-    )
+    invariant are_sample_keys(chain_of(edited.keys), by_number, by_text, missing)
 
     make(edit edited, change)
     if change is :insert(_) { given += 1 }
@@ -186,14 +177,45 @@ pub fn editing_is_like_sorting(
     spec indexes = indexes + [index]
   }
 
-  var fresh = Ordering(remaining)
-  fresh.then_by_optional("number", number, by_number, missing)
-  fresh.then_by("text", text, by_text, missing)
-  prove identical(chain_of(fresh.keys)[0], chain_of(edited.keys)[0])
-    and identical(chain_of(fresh.keys)[1], chain_of(edited.keys)[1])
+  fresh = table_of(remaining, by_number, by_text, missing)
   prove fresh.has_keys_of(edited)
   proof multisort.edits_leave_no_trace(edited, fresh, indexes)
   edited.sorted() == fresh.sorted() and agree_about(edited, fresh, a, b)
+}
+
+// The claim says just what the keys are, so that a proof needn't look inside `then_by` to see that
+// two tables have the same ones.
+fn table_of(
+  take samples: List<Sample>,
+  by_number: Direction,
+  by_text: Direction,
+  missing: Missing,
+) -> Ordering<Sample> {
+  claim are_sample_keys(chain_of(result.keys), by_number, by_text, missing)
+
+  var table = Ordering(samples)
+  table.then_by_optional("number", number, by_number, missing)
+  table.then_by("text", text, by_text, missing)
+  table
+}
+
+spec fn are_sample_keys(
+  chain: [Criterion<Sample>],
+  by_number: Direction,
+  by_text: Direction,
+  missing: Missing,
+) -> Bool {
+  chain.size == 2
+    and identical(chain[0], number_criterion(by_number, missing))
+    and identical(chain[1], text_criterion(by_text, missing))
+}
+
+fn number_criterion(direction: Direction, missing: Missing) -> Criterion<Sample> {
+  Criterion(Frozen<fn(Sample) -> Int?>.of(number), Rule { direction, missing })
+}
+
+fn text_criterion(direction: Direction, missing: Missing) -> Criterion<Sample> {
+  Criterion(Frozen<fn(Sample) -> Text?>.of(always_present(_, text)), Rule { direction, missing })
 }
 
 table opposite(direction: Direction) -> Direction {

@@ -2,7 +2,8 @@
 
 part of multisort
 
-fn always_present<T, K>(record: T, key: fn(T) -> K) -> K? { key(record) }
+// Turns a key for `then_by` into one for `then_by_optional`.
+internal fn always_present<T, K>(record: T, key: fn(T) -> K) -> K? { key(record) }
 
 // Adds a key whose column is still empty.
 fn Ordering.refine(edit self, take name: Text, take column: Column<T>) {
