@@ -10,11 +10,11 @@
    tied at that moment. A replacement is a new record, and one that has gone ties with nothing.
    Reversing, removing and finding compute no key at all.
 6. The ties and the deciding key that I'm told of are the real ones.
-7. After any mix of calls, the order, ties and deciding keys are those that I'd get by sorting afresh
-   the records still there, given in the order of their input indexes. Inserted records count as the
-   end of my input, and each key has the direction that it has now.
-8. An input index always leads to the same record, or its replacement, until I remove it, and to none
-   after that. It's never given out again.
+7. After any mix of calls, the order, ties and deciding keys are those that I'd get by sorting
+   afresh the records still there, given in the order of their input indexes. Inserted records count
+   as the end of my input, and each key has the direction that it has now.
+8. An input index always leads to the same record, or its replacement, until I remove it, and to
+   none after that. It's never given out again.
 9. Reversing the same key twice in a row leaves the table as it was.
 
 ## Other rules
