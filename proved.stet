@@ -43,6 +43,7 @@ pub fn sort_and_insert(
   ordering.insert_all(more)
 
   // The order is proved of the sorted list, as a user's is, and `sorted` says that `at` agrees.
+  // Two rows may tie, differ in number, or differ only in text, and each case has a step.
   sorted = ordering.sorted()
   prove every b in 0..sorted.size {
     every a in 0..b {
@@ -52,7 +53,15 @@ pub fn sort_and_insert(
 
   prove every b in 0..sorted.size {
     every a in 0..b {
-      sorted[a] == sorted[b] or goes_before(sorted[a], sorted[b], direction, missing)
+      sorted[a].number == sorted[b].number or goes_before(sorted[a], sorted[b], direction, missing)
+    }
+  }
+
+  prove every b in 0..sorted.size {
+    every a in 0..b {
+      if sorted[a].number == sorted[b].number and sorted[a].text != sorted[b].text {
+        goes_before(sorted[a], sorted[b], direction, missing)
+      }
     }
   }
 
