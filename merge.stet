@@ -182,10 +182,16 @@ proof fn merged_row_is_in_place<T>(
   is_new = earlier < places.size and places[earlier].gap == gap
   follows_new = earlier > 0 and places[earlier - 1].gap == gap
 
-  // Where this row, its mark and the row before it came from.
+  // This position is between two places' gaps.
   prove gap_at(places, earlier - 1, sorted.size) <= gap <= gap_at(places, earlier, sorted.size)
+
+  // Where this row came from.
   prove rows[at] == if is_new { places[earlier].row } else { sorted[gap] }
+
+  // Where its mark came from.
   prove is_tied[at] == if is_new { places[earlier].is_tied } else { marked[gap] }
+
+  // Where the row before it came from.
   prove at == 0
     or rows[at - 1] == if follows_new { places[earlier - 1].row } else { sorted[gap - 1] }
 

@@ -187,7 +187,6 @@ pub fn editing_is_like_sorting(
   }
 
   fresh = table_of(remaining, by_number, by_text, missing)
-  prove fresh.has_keys_of(edited)
   proof multisort.edits_leave_no_trace(edited, fresh, indexes)
   edited.sorted() == fresh.sorted() and agree_about(edited, fresh, a, b)
 }
